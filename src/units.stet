@@ -1,0 +1,39 @@
+// Lengths and pitch errors. They're exact decimals, so that rules about them can be proved.
+
+// Millimeters, to the nanometer, which holds any gauge in inches exactly.
+pub type Mm = Decimal(6)
+
+// A length that a design may give. Up to 100 m, the float geometry is still good to a nanometer.
+pub type Length = Mm where 0 < it <= 100_000
+
+// Hundredths of an equal-tempered semitone.
+pub type Cents = Decimal(3)
+pub type Tolerance = Cents where it >= 0
+
+pub const cents_per_octave = 1200.0
+const mm_per_inch: Mm = 25.4
+
+// Reads "648", "648mm" or "25.5in".
+pub fn read_length(word: Str) -> Length? {
+  if word.strip_suffix("in") is some(digits) {
+    inches = try Mm.read(digits)
+    return Length.of(try inches.mul(mm_per_inch, :half_even))
+  }
+
+  Length.of(try Mm.read(word.trim_suffix("mm")))
+}
+
+pub fn to_float<D: Decimal>(value: D) -> F64 { F64(value.units) / F64(10).powi(D.places) }
+
+pub fn to_mm(millimeters: F64) -> Mm {
+  Mm.from_float(millimeters, :half_even) else panic("a distance on the instrument is finite")
+}
+
+// How sharp a string sounds if `actual` of it vibrates, where `ideal` would be in tune.
+pub fn pitch_error(ideal: Length, actual: Length) -> Cents {
+  claim if actual == ideal { result == 0 }
+
+  if actual == ideal { return 0 }
+  cents = cents_per_octave * (to_float(ideal) / to_float(actual)).log2()
+  Cents.from_float(cents, :half_even) else panic("two lengths are under 40 octaves apart")
+}
