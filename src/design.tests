@@ -1,0 +1,81 @@
+const least = "string 600 1\nstring 650 2\nnut-width 30\nheel-width 40\nequal 12\nfrets 12\n"
+
+fn complaint(text: Str) -> Text {
+  _ = read(text) catch e {
+    return if e.line is some(n) { "{n}: {e.message}" } else { e.message }
+  }
+
+  "accepted"
+}
+
+test "every setting is read" {
+  design = read("""
+    # A comment, and then a blank line
+
+    title  Lute in F#  # a sharp doesn't start a comment
+    string 25.5in 0.010in
+    string auto   0.5mm   open 4
+    string 700    1.25
+    nut-width 30
+    heel-width 40
+    margin 2.5
+    overhang 6
+    notes 9/8 4\\12 500c 2
+    frets 9
+    perpendicular 0
+    tolerance 0.5
+    """)
+  expect design.title == "Lute in F#"
+  expect design.strings == [
+    StringPlan { length: 647.7, thickness: 0.254 },
+    StringPlan { length: none, thickness: 0.5, open: 4 },
+    StringPlan { length: 700, thickness: 1.25 },
+  ]
+  expect design.nut_width == 30 and design.heel_width == 40
+  expect design.margin == 2.5 and design.overhang == 6
+  expect design.frets == 9 and design.perpendicular == 0 and design.tolerance == 0.5
+  expect design.scale.smallest_step() == 100.0
+}
+
+test "the optional settings have defaults" {
+  design = read(least)
+  expect design.margin == 3 and design.overhang == 10 and design.tolerance == 2
+  expect design.perpendicular is none
+}
+
+test "a file from Windows reads the same" {
+  expect read("\u{feff}" + least.replace("\n", "\r\n")) == read(least)
+}
+
+test "equal steps may divide any interval" {
+  expect read(least.replace("equal 12", "equal 9 702c")).scale.smallest_step() == 78.0
+}
+
+test "a mistake on a line gives its number" {
+  expect complaint("\nwidth 3") == "2: 'width' isn't a setting"
+  expect complaint(least + "frets 3") == "7: frets is given twice"
+  expect complaint(least + "notes 2") == "7: the scale is given twice"
+  expect complaint("margin 3 mm") == "1: margin takes one value"
+  expect complaint("margin 0").starts_with("1: '0' isn't a length")
+  expect complaint("string 600").starts_with("1: expected 'string")
+  expect complaint("string 600 1 open -1") == "1: '-1' isn't a whole number"
+  expect complaint("frets 0") == "1: a board needs at least one fret"
+  expect complaint("frets 5000000000") == "1: 5000000000 is too large"
+  expect complaint("equal 0") == "1: a scale needs at least one note"
+  expect complaint("notes 1/1 2/1").starts_with("1: each note has to be")
+  expect complaint("notes 1.5").starts_with("1: '1.5' isn't a note")
+  expect complaint("tolerance -1") == "1: tolerance can't be negative"
+}
+
+test "an incomplete design is refused" {
+  expect complaint("") == "a design needs at least two strings"
+  expect complaint(least + "string auto 1").starts_with("the first and last strings need lengths")
+  expect complaint(least.replace("heel-width 40", "")) == "heel-width is missing"
+  expect complaint(least.replace("equal 12", "")).starts_with("the scale is missing")
+}
+
+test "the tolerance can't reach halfway to the next note" {
+  expect complaint(least + "tolerance 49.999") == "accepted"
+  expect complaint(least + "tolerance 50")
+    == "tolerance has to be under 50.000 cents, half the smallest step"
+}
