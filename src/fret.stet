@@ -1,0 +1,124 @@
+// Decides whether a row of notes gets one straight fret, or a fret that's split into pieces.
+// `fit` only proposes lines. One is accepted here if it keeps all of its strings in tune.
+import ./fit { Target }
+import ./neck { Neck }
+import ./plane { Line }
+import ./units { Cents, Length, Tolerance, pitch_error, to_float }
+
+// A fret's position on one string, as the length that it leaves sounding.
+pub data Stop { ideal: Length, actual: Length }
+
+pub fn Stop.error(self) -> Cents { pitch_error(@ideal, @actual) }
+
+// A straight wire under the strings from `first` up to, but not including, `end`.
+pub data Piece { first: Size, end: Size, line: Line }
+
+pub data Fret { stops: List<Stop>, pieces: List<Piece> }
+
+pub fn Fret.is_split(self) -> Bool { @pieces.size > 1 }
+
+pub fn Fret.worst_error(self) -> Cents {
+  @stops.map(stop => stop.error().abs()).max() else panic("a fret stops at least two strings")
+}
+
+// Each note of the row has exactly one stop, which is within the tolerance.
+pub spec fn in_tune(stops: [Stop], row: [Target], tolerance: Tolerance) -> Bool {
+  stops.size == row.size and every i in 0..row.size {
+    stops[i].ideal == row[i].ideal and stops[i].error().abs() <= tolerance
+  }
+}
+
+// Each of the first `count` strings has exactly one wire under it.
+pub spec fn one_wire_each(pieces: [Piece], count: Int) -> Bool {
+  every i in 0..count { wires_under(pieces, i) == 1 }
+}
+
+spec fn wires_under(pieces: [Piece], string: Int) -> Int {
+  pieces.count(piece => piece.first <= string < piece.end)
+}
+
+// Uses as few pieces as it can, and of the ways to do that, one whose worst error is least.
+pub fn place(neck: Neck, row: [Target], tolerance: Tolerance) -> Fret {
+  claim in_tune(result.stops, row, tolerance)
+  claim one_wire_each(result.pieces, row.size)
+
+  var best = fewest_pieces(neck, row, tolerance)
+  while best.is_split() {
+    tighter = Tolerance.of(best.worst_error() - 0.001) else break
+    other = fewest_pieces(neck, row, tighter)
+    if other.pieces.size > best.pieces.size { break }
+    best = other
+  }
+
+  best
+}
+
+// A line that suits some strings suits any part of them, so it's never worse to take a longer
+// piece.
+fn fewest_pieces(neck: Neck, row: [Target], tolerance: Tolerance) -> Fret {
+  claim in_tune(result.stops, row, tolerance)
+  claim one_wire_each(result.pieces, row.size)
+
+  var stops = List<Stop>(), pieces = List<Piece>()
+  while stops.size < row.size {
+    invariant every i in 0..row.size {
+      wires_under(pieces, i) == if i < stops.size { 1 } else { 0 }
+    }
+
+    first = stops.size
+    run = longest_run(neck, row[first..], tolerance)
+    stops.extend(run.stops)
+    pieces.push(Piece { first, end: stops.size, line: run.line })
+  }
+
+  Fret { stops, pieces }
+}
+
+// Neighboring strings that share a line.
+data Run { line: Line, stops: List<Stop> }
+
+// Takes as many strings as can share a line, from the start of `row`.
+fn longest_run(neck: Neck, row: [Target], tolerance: Tolerance) -> Run {
+  require row.size > 0
+  claim 1 <= result.stops.size <= row.size
+  claim in_tune(result.stops, row[..result.stops.size], tolerance)
+
+  // Most frets are straight, so try that first.
+  if row.size >= 2 and straight_run(neck, row, tolerance) is some(whole) { return whole }
+
+  var run = lone_run(neck, row[0])
+  for size in 2..row.size { run = straight_run(neck, row[..size], tolerance) else break }
+
+  run
+}
+
+// A string with a wire of its own is exactly in tune. The wire follows the fan.
+fn lone_run(neck: Neck, target: Target) -> Run {
+  slant = neck.fan_slant(to_float(target.ideal) / to_float(target.string.length))
+  Run {
+    line: Line.through(target.point(), slant),
+    stops: [Stop { ideal: target.ideal, actual: target.ideal }],
+  }
+}
+
+// Returns none if even the best line leaves a string out of tune.
+fn straight_run(neck: Neck, row: [Target], tolerance: Tolerance) -> Run? {
+  require row.size >= 2
+  claim if result is some(run) { in_tune(run.stops, row, tolerance) }
+
+  line = fit.best_line(row, neck.max_slant())
+  var stops = List<Stop>()
+  for target in row {
+    stop = try stop_on(line, target)
+    if stop.error().abs() > tolerance { return none }
+    stops.push(stop)
+  }
+
+  Run { line, stops }
+}
+
+// Returns none if the line passes beyond the saddle.
+fn stop_on(line: Line, target: Target) -> Stop? {
+  from_nut = units.to_mm(target.string.path.distance_to(line))
+  Stop { ideal: target.ideal, actual: try Length.of(target.string.length - from_nut) }
+}
