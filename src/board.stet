@@ -1,0 +1,156 @@
+// A whole fretboard: the neck's strings, a fret for each note, and the wire that they take.
+import ./design { Design }
+import ./fit { Target }
+import ./fret { Fret, Piece }
+import ./neck { Neck, String }
+import ./plane { Line, Point }
+import ./scale { Scale }
+import ./units { Length, Mm, to_float }
+
+// The least room between the end of the board and a saddle, in millimeters.
+const saddle_clearance = 1.0
+
+// The width of ordinary fret wire, in millimeters.
+pub const crown_width = 2.0
+
+// `frets[0]` is the first fret, and `end` is where the board stops.
+pub data Board { neck: Neck, frets: List<Fret>, end: Line }
+
+pub table BoardError | message: Str {
+  reaches_saddle     | "the board would reach a saddle: use fewer frets, less overhang or closer lengths"
+}
+
+pub fn build(design: Design) -> Board {
+  claim if succeeds { result.neck.strings.size == design.strings.size }
+  claim if succeeds { result.frets.size == design.frets }
+  claim if succeeds {
+    every k in 0..result.frets.size { plays_its_notes(result.frets[k], k + 1, result.neck, design) }
+  }
+
+  neck = neck.lay_out(design)
+  frets = place_frets(design, neck)
+  end = end_line(design, neck, frets)
+  if neck.strings.any(string => reaches_saddle(end, string)) { fail BoardError.reaches_saddle }
+  Board { neck, frets, end }
+}
+
+// Each string has one stop at this fret, with one wire under it, within the tolerance of its note.
+spec fn plays_its_notes(placed: Fret, number: Int, neck: Neck, design: Design) -> Bool {
+  placed.stops.size == neck.strings.size
+    and fret.one_wire_each(placed.pieces, neck.strings.size)
+    and every i in 0..neck.strings.size {
+      placed.stops[i].ideal == ideal_length(design.scale, neck.strings[i], u32(number))
+        and placed.stops[i].error().abs() <= design.tolerance
+    }
+}
+
+fn place_frets(design: Design, neck: Neck) -> List<Fret> {
+  claim if succeeds { result.size == design.frets }
+  claim if succeeds {
+    every k in 0..result.size { plays_its_notes(result[k], k + 1, neck, design) }
+  }
+
+  var frets = List<Fret>()
+  for index in 0..design.frets {
+    row = targets(design.scale, neck.strings, index + 1)
+    frets.push(fret.place(neck, row, design.tolerance))
+  }
+
+  frets
+}
+
+fn targets(scale: Scale, strings: [String], number: u32) -> List<Target> {
+  claim if succeeds {
+    result.size == strings.size
+      and every i in 0..result.size { result[i].ideal == ideal_length(scale, strings[i], number) }
+  }
+
+  var row = List<Target>()
+  for string in strings {
+    ideal = Length.of(ideal_length(scale, string, number)) else fail BoardError.reaches_saddle
+    row.push(Target { string, ideal })
+  }
+
+  row
+}
+
+// How much of the string has to vibrate for its note at this fret to be in tune.
+fn ideal_length(scale: Scale, string: String, number: u32) -> Mm {
+  units.to_mm(to_float(string.length) * scale.sounding_share(string.open, number))
+}
+
+// The board ends along the fan, the overhang beyond the furthest tip of any wire.
+fn end_line(design: Design, neck: Neck, frets: [Fret]) -> Line {
+  slant = neck.fan_slant(design.scale.sounding_share(0, design.frets))
+  var furthest = F64.min_value()
+  for placed in frets {
+    for piece in placed.pieces {
+      slot = slot_for(neck, piece)
+      for tip in [slot.start, slot.end] { furthest = max(furthest, Line.through(tip, slant).x) }
+    }
+  }
+
+  Line { x: furthest + to_float(design.overhang), slant }
+}
+
+fn reaches_saddle(end: Line, string: String) -> Bool {
+  to_float(string.length) - string.path.distance_to(end) < saddle_clearance
+}
+
+// The board's outline, starting at the nut on the first string's side.
+pub fn Board.corners(self) -> [Point; 4] {
+  first = @neck.border(0)
+  last = @neck.border(@neck.strings.size)
+  [first.start, first.meet(@end), last.meet(@end), last.start]
+}
+
+// The saw cut for a piece of a fret.
+pub data Slot { start: Point, end: Point }
+
+pub fn slot_for(neck: Neck, piece: Piece) -> Slot {
+  Slot {
+    start: neck.border(piece.first).meet(piece.line),
+    end: neck.border(piece.end).meet(piece.line),
+  }
+}
+
+// Wire is cut to a tenth of a millimeter.
+pub type WireMm = Decimal(1)
+
+pub fn Slot.wire(self) -> WireMm { wire_for(units.to_mm(@start.distance_to(@end))) }
+
+fn wire_for(slot: Mm) -> WireMm {
+  // The wire is never short, and has under 0.1 mm to spare.
+  claim 0 <= result.units * 100_000 - slot.units < 100_000
+
+  WireMm.from_decimal(slot, :ceiling) else panic("dropping decimals can't overflow")
+}
+
+pub fn Board.total_wire(self) -> WireMm {
+  @frets.sum(placed => placed.pieces.sum(piece => slot_for(@neck, piece).wire()))
+}
+
+// Returns the numbers of the frets that come within a wire's width of the one before, or of the
+// nut.
+pub fn Board.crowded_frets(self) -> List<Int> {
+  var crowded = List<Int>()
+  for index in 0..@frets.size {
+    if @room_before(index) < crown_width { crowded.push(index + 1) }
+  }
+
+  crowded
+}
+
+// Wires are straight across each string's strip, so they're closest at one of its borders.
+fn Board.room_before(self, index: Int) -> F64 {
+  var room = F64.infinity()
+  for i in 0..@neck.strings.size {
+    line = @frets[index].line_under(i)
+    before = if index == 0 { @neck.nut } else { @frets[index - 1].line_under(i) }
+    for border in [@neck.border(i), @neck.border(i + 1)] {
+      room = min(room, border.distance_to(line) - border.distance_to(before))
+    }
+  }
+
+  room
+}

@@ -1,0 +1,61 @@
+import ./samples { fanned_seven, just_guitar, parallel }
+
+fn board_of(text: Str) -> Board { build(design.read(text)) }
+
+test "an ordinary neck matches the usual table for 650 mm" {
+  board = board_of(parallel("650", "650", "650", "tolerance 0"))
+  for (number, from_nut) in [(1, 36.48), (2, 70.92), (5, 163.05), (7, 216.18), (12, 325.0)] {
+    placed = board.frets[number - 1]
+    expect placed.stops.all(stop => (650.0 - to_float(stop.actual)).is_near(from_nut, 0.005))
+  }
+
+  expect board.frets.all(placed => not placed.is_split())
+  expect board.total_wire() == 324.0  // 12 frets of 27 mm
+  expect board.neck.strings[0].path.distance_to(board.end).is_near(335.0, 1e-5)
+}
+
+test "an even fan has straight frets, with a little error from the spacing at the nut" {
+  board = board_of(fanned_seven)
+  expect board.frets.size == 24
+  expect board.frets.all(placed => not placed.is_split() and 0 < placed.worst_error() <= 1)
+}
+
+test "an odd string length splits the frets from where its error outgrows the tolerance" {
+  // The middle stop is out of line by 4 mm * (2^(n/12) - 1) / 600 mm, and a fret halves that:
+  // 1.92 cents at the 5th fret, and 2.38 at the 6th.
+  board = board_of(parallel("600", "604", "600"))
+  expect board.frets.map(placed => placed.pieces.size) == [1, 1, 1, 1, 1, 2, 2, 2, 2, 2, 2, 2]
+}
+
+test "in just intonation the frets are split, but not the octave" {
+  board = board_of(just_guitar)
+  expect board.frets[0].is_split() and not board.frets[11].is_split()
+}
+
+test "the pieces of a fret end in the middle of a gap" {
+  board = board_of(parallel("600", "640", "600"))
+  slots = board.frets[11].pieces.map(piece => slot_for(board.neck, piece))
+  expect slots.map(slot => slot.wire()) == [8.5, 10.0, 8.5]
+}
+
+test "a slanted fret takes more wire, rounded up" {
+  board = board_of(parallel("600", "auto", "640", "perpendicular 0"))
+  expect slot_for(board.neck, board.frets[11].pieces[0]).wire() == 38.2  // 27 mm at 45 degrees
+}
+
+test "a board that would reach a saddle is refused" {
+  text = each(
+    parallel("600", "600", "600", "overhang 300"),
+    parallel("600", "300", "600"),
+    parallel("600", "600", "600").replace("frets 12", "frets 4294967295"),
+  )
+  expect board_of(text) fails BoardError.reaches_saddle
+}
+
+test "frets that are too close for their wire are found" {
+  expect board_of(fanned_seven).crowded_frets() == []
+
+  // The steps are 600 mm * (1 - 2^(-1/200)) * 2^(-(n-1)/200): 2.005 mm, then 1.998 at the 12th.
+  dense = parallel("600", "600", "600").replace("equal 12", "equal 200")
+  expect board_of(dense).crowded_frets() == [12]
+}
