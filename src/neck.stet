@@ -3,7 +3,7 @@
 import ./design { Design, StringPlan }
 import ./nut { Notch }
 import ./plane { Line, Point, Ray }
-import ./units { Length, to_float }
+import ./units { Length, Mm, to_float }
 
 // With no perpendicular fret in the design, the fan is square where a pure fifth is stopped.
 const fifth_share = 2.0 / 3.0
@@ -102,6 +102,9 @@ fn touch(a: String, b: String) -> Bool {
   x = min(a.saddle().x, b.saddle().x)
   b.path.y_at(x) - a.path.y_at(x) <= to_float(a.thickness + b.thickness) / 2.0
 }
+
+// The gap between the edges of any two neighboring strings at the nut.
+pub fn Neck.gap(self) -> Mm { @strings[1].notch.start - @strings[0].notch.end }
 
 // The steepest that a fret may lean. Any two points have a line through them, but a string slides
 // out of tune on a steep one.

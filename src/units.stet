@@ -37,3 +37,9 @@ pub fn pitch_error(ideal: Length, actual: Length) -> Cents {
   cents = cents_per_octave * (to_float(ideal) / to_float(actual)).log2()
   Cents.from_float(cents, :half_even) else panic("two lengths are under 40 octaves apart")
 }
+
+// Like `to_fixed`, but never gives "-0.0".
+pub fn fixed(value: F64, places: u8) -> Text {
+  text = value.to_fixed(places)
+  if text.to_float() == 0.0 { text.trim_prefix("-") } else { text }
+}

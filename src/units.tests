@@ -17,3 +17,7 @@ test "a shorter string is sharp, and a longer one is flat" {
   expect pitch_error(400, 500) == -386.314
   expect pitch_error(100_000, 0.000001) == 43849.451
 }
+
+test "zero has no sign" {
+  expect [-0.04, -0.06, 12.0].map(value => fixed(value, 1)) == ["0.0", "-0.1", "12.0"]
+}
