@@ -3,6 +3,8 @@
 
 pub data Point { x: F64, y: F64 }
 
+pub fn Point.moved(self, x: F64, y: F64) -> Point { Point { x: @x + x, y: @y + y } }
+
 pub fn Point.distance_to(self, other: Point) -> F64 { (other.x - @x).hypot(other.y - @y) }
 
 // A line across the neck, such as a fret. It has this x on the center line, and gains `slant` for

@@ -1,0 +1,26 @@
+// Takes measurements from an SVG file's text, as a maker would from the paper.
+import ./plane { Point }
+
+// The value of the first attribute with this name.
+pub fn attribute(svg: Str, name: Str) -> Text {
+  (_, some(rest)) = svg.cut_text(" {name}=\"") else panic("the attribute is there")
+  rest.cut('"').0
+}
+
+pub fn number(text: Str) -> F64 { text.to_float() else panic("that's a number") }
+
+// The points of each path that's drawn with one of these pens, in order.
+pub fn paths(svg: Str, pens: [Str]) -> List<List<Point>> {
+  var found = List<List<Point>>()
+  for element in svg.split('<') {
+    if not pens.any(pen => element.starts_with("path class=\"{pen}\"")) { continue }
+    found.push(attribute(element, "d").words().filter_map(word => point(word)))
+  }
+
+  found
+}
+
+fn point(word: Str) -> Point? {
+  (x, some(y)) = word.cut(',') else return none
+  Point { x: number(x), y: number(y) }
+}
