@@ -1,4 +1,4 @@
-// fretboard DESIGN
+// fretboard DESIGN [--out FOLDER]
 //
 // Exits with 1 for a design that can't be built, 2 for a wrong command line or a design that can't
 // be read, and 3 if output was lost.
@@ -6,6 +6,7 @@ import cli
 import io
 import system
 import ./board
+import ./board_template
 import ./design
 import ./neck
 import ./report
@@ -13,18 +14,46 @@ import ./report
 // Lays out a fanned fretboard, and prints each fret's position, wire length and pitch error.
 data Options {
   design: cli.FileOrDash,  // the design file, or - for standard input
+  out: cli.File?,          // save the full-size SVG templates in this folder
 }
 
-Options is cli.Cli { design as "DESIGN" }
+Options is cli.Cli { design as "DESIGN", out as "-o --out FOLDER" }
 
 type Failure { exit_code: u8, message: Text }
 
 fn run(options: Options) {
   plan = design.read(read_text(options.design))
   built = board.build(plan)
+  if options.out is some(folder) {
+    save(
+      folder.path(),
+      templates(plan.title, built),
+      source: options.design.path(),
+    ) catch io.Error(e) {
+      fail Failure { exit_code: 3, message: "the templates weren't all saved: {e}" }
+    }
+  }
+
   io.with_stdout(add => add(report.write(plan, built))) catch e {
     fail Failure { exit_code: 3, message: "the report is incomplete: {e}" }
   }
+}
+
+data Template { name: Text, svg: Text }
+
+fn templates(title: Str, built: board.Board) -> List<Template> {
+  [Template { name: "board.svg", svg: board_template.draw(title, built) }]
+}
+
+fn save(folder: Path, files: [Template], source: Path?) {
+  for file in files {
+    if source is some(path) and io.is_same_file(path, "{folder}/{file.name}") {
+      fail Failure { exit_code: 2, message: "{file.name} would replace the design" }
+    }
+  }
+
+  io.make_folders(folder)
+  for file in files { io.save("{folder}/{file.name}", file.svg) }
 }
 
 fn read_text(file: cli.FileOrDash) -> Text {

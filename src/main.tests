@@ -1,6 +1,6 @@
 // These tests run the real main on a simulated machine.
 import tasks
-import server/scenarios { CommandResult, run_command, write_file }
+import server/scenarios { CommandResult, read_file, run_command, write_file }
 import ./samples { fanned_seven, just_guitar, parallel }
 
 fn with_tool(scene: fn()) {
@@ -75,6 +75,30 @@ test "a design that can't be read exits with 2" with scenarios {
   })
 }
 
+test "--out saves the templates, and prints the same report" with scenarios {
+  with_tool(() => {
+    expect run_command("seven --out new/folder") == run_command("seven")
+    for part in ["board"] {
+      expect read_file("new/folder/{part}.svg")?.contains("27 inches: {part}</text>") == true
+    }
+  })
+}
+
+test "a template never replaces the design" with scenarios {
+  with_tool(() => {
+    write_file("board.svg", fanned_seven)
+    expect run_command("board.svg -o .") == refusal(2, "board.svg would replace the design")
+    expect read_file("board.svg") == fanned_seven
+  })
+}
+
+test "templates that can't be saved exit with 3" with scenarios {
+  with_tool(() => {
+    result = run_command("- -o seven", input: fanned_seven)
+    expect result.exit_code == 3 and result.stderr.contains("the templates weren't all saved")
+  })
+}
+
 test "a damaged design doesn't crash or hang the program" (position: u16, new_byte: u8?) {
   var input = copy just_guitar.bytes
   index = Int(position) % input.size
@@ -82,6 +106,6 @@ test "a damaged design doesn't crash or hang the program" (position: u16, new_by
   _ = tasks.isolated(limits: tasks.Limits { cpu: :total(5s), memory: 1 << 28 }, () => {
     plan = design.read(input.utf8_lossy()) catch _ { return 0 }
     built = board.build(plan) catch _ { return 0 }
-    report.write(plan, built).size
+    report.write(plan, built).size + templates(plan.title, built).size
   })
 }

@@ -106,6 +106,17 @@ fn touch(a: String, b: String) -> Bool {
 // The gap between the edges of any two neighboring strings at the nut.
 pub fn Neck.gap(self) -> Mm { @strings[1].notch.start - @strings[0].notch.end }
 
+// The least distance across the neck between two strings' centers, at the nut or the bridge.
+pub fn Neck.least_spacing(self) -> F64 {
+  var least = F64.infinity()
+  for i in 1..@strings.size {
+    (a, b) = (@strings[i - 1].path, @strings[i].path)
+    least = min(least, min(b.start.y - a.start.y, b.meet(@bridge).y - a.meet(@bridge).y))
+  }
+
+  least
+}
+
 // The steepest that a fret may lean. Any two points have a line through them, but a string slides
 // out of tune on a steep one.
 pub fn Neck.max_slant(self) -> F64 {

@@ -102,7 +102,7 @@ pub fn Sheet.finish(take self, title: Str) -> Text {
   height = mm(@high.y + page_margin - corner.y)
   page: Html = """
     <svg xmlns="http://www.w3.org/2000/svg" width="{width}mm" height="{height}mm"
-      viewBox="{mm(corner.x)} {mm(corner.y)} {width} {height}" font-family="monospace">
+      viewBox="{mm(corner.x)} {mm(corner.y)} {width} {height}" font-family="monospace" xml:space="preserve">
     {@shapes}</svg>
 
     """

@@ -19,7 +19,8 @@ expect_text() {
 }
 
 printf 'string 648 0.3\nstring 686 1.5\nnut-width 20\nheel-width 24\nequal 12\nfrets 12\n' > design
-expect_exit 0 "$PROGRAM" design
+expect_exit 0 "$PROGRAM" design --out templates
+expect_text templates/board.svg '</svg>'
 expect_text out '12  324.00  343.00'
 
 expect_exit 2 "$PROGRAM" missing

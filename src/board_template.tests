@@ -1,0 +1,22 @@
+import ./design
+import ./measure { paths }
+import ./samples { parallel }
+
+fn drawn(text: Str) -> Text { draw("Test", board.build(design.read(text))) }
+
+test "the outline runs from the nut to the overhang past the last fret" {
+  outline = paths(drawn(parallel("600", "600", "600", "perpendicular 0")), ["outline"])[0]
+  expect outline.map(corner => (corner.x, corner.y))
+    == [(0.0, -13.5), (310.0, -13.5), (310.0, 13.5), (0.0, 13.5)]
+}
+
+test "split frets have their own pen, and every wire is listed" {
+  svg = drawn(parallel("600", "604", "600"))
+  expect paths(svg, ["fret"]).size == 5 and paths(svg, ["piece"]).size == 14
+  expect svg.contains(" 1: 27.0<") and svg.contains(">12: 18.9 + 8.5<")
+}
+
+test "fret numbers don't run into each other" {
+  svg = drawn(parallel("600", "600", "600").replace("equal 12", "equal 200"))
+  expect svg.contains(">5<") and not svg.contains(">6<") and svg.contains(">7<")
+}
