@@ -7,8 +7,10 @@ import io
 import system
 import ./board
 import ./board_template
+import ./bridge_template
 import ./design
 import ./neck
+import ./nut_template
 import ./report
 
 // Lays out a fanned fretboard, and prints each fret's position, wire length and pitch error.
@@ -42,7 +44,11 @@ fn run(options: Options) {
 data Template { name: Text, svg: Text }
 
 fn templates(title: Str, built: board.Board) -> List<Template> {
-  [Template { name: "board.svg", svg: board_template.draw(title, built) }]
+  [
+    Template { name: "board.svg", svg: board_template.draw(title, built) },
+    Template { name: "nut.svg", svg: nut_template.draw(title, built.neck) },
+    Template { name: "bridge.svg", svg: bridge_template.draw(title, built) },
+  ]
 }
 
 fn save(folder: Path, files: [Template], source: Path?) {

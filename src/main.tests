@@ -78,7 +78,7 @@ test "a design that can't be read exits with 2" with scenarios {
 test "--out saves the templates, and prints the same report" with scenarios {
   with_tool(() => {
     expect run_command("seven --out new/folder") == run_command("seven")
-    for part in ["board"] {
+    for part in ["board", "nut", "bridge"] {
       expect read_file("new/folder/{part}.svg")?.contains("27 inches: {part}</text>") == true
     }
   })

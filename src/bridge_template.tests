@@ -1,0 +1,18 @@
+import ./design
+import ./measure { paths }
+import ./samples { parallel }
+
+test "each saddle is marked at its own length, beyond the end of the board" {
+  svg = draw(
+    "Test",
+    board.build(design.read(parallel("600", "601", "600", "perpendicular 0\ntolerance 0"))),
+  )
+  crosses =
+    paths(svg, ["saddle"]).map(arm => ((arm[0].x + arm[1].x) / 2.0, (arm[0].y + arm[1].y) / 2.0))
+  expect crosses
+    == [(600.0, -10.0), (600.0, -10.0), (601.0, 0.0), (601.0, 0.0), (600.0, 10.0), (600.0, 10.0)]
+
+  // The 12th fret's longer piece ends at 300.75 mm, and the overhang is 10 mm.
+  expect paths(svg, ["outline"]) == [[Point { x: 310.75, y: -13.5 }, Point { x: 310.75, y: 13.5 }]]
+  expect svg.contains("2: 601.00 mm")
+}
