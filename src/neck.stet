@@ -32,7 +32,23 @@ pub table NeckError | message: Str {
   too_long          | "an auto string would be over 100 m long"
 }
 
+// Each of the design's strings has a notch of its own thickness, and the gaps between them are
+// equal.
+pub spec fn evenly_strung(strings: [String], plans: [StringPlan]) -> Bool {
+  strings.size == plans.size
+    and every i in 0..plans.size {
+      strings[i].notch.end - strings[i].notch.start == plans[i].thickness
+    }
+    and every i in 1..plans.size {
+      0 < strings[i].notch.start - strings[i - 1].notch.end
+        and strings[i].notch.start - strings[i - 1].notch.end
+          == strings[1].notch.start - strings[0].notch.end
+    }
+}
+
 pub fn lay_out(design: Design) -> Neck {
+  claim if succeeds { evenly_strung(result.strings, design.strings) }
+
   notches = nut.notches(design.nut_width, design.margin, design.strings.map(plan => plan.thickness))
     else fail NeckError.nut_too_narrow
 
@@ -46,6 +62,8 @@ pub fn lay_out(design: Design) -> Neck {
   bridge = Line.between(first_saddle, last_saddle)
   var strings = List<String>()
   for i, plan in design.strings {
+    invariant strings.size == i and every k in 0..i { strings[k].notch == notches[k] }
+
     start = nut_line.at(y_at_nut(design, notches[i]))
     aim = bridge.at(first_saddle.y + spacing * F64(i))
     strings.push(stretch(plan, notches[i], start, aim))
