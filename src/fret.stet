@@ -32,9 +32,12 @@ pub spec fn in_tune(stops: [Stop], row: [Target], tolerance: Tolerance) -> Bool 
   }
 }
 
-// Each of the first `count` strings has exactly one wire under it.
+// Each of `count` strings has exactly one wire under it. No wire is under none of them or goes past
+// the last, and the wires are in order, each starting where the one before ends.
 pub spec fn one_wire_each(pieces: [Piece], count: Int) -> Bool {
   every i in 0..count { wires_under(pieces, i) == 1 }
+    and every piece in pieces { piece.first < piece.end <= count }
+    and every k in 1..pieces.size { pieces[k].first == pieces[k - 1].end }
 }
 
 spec fn wires_under(pieces: [Piece], string: Int) -> Int {
@@ -68,6 +71,9 @@ fn fewest_pieces(neck: Neck, row: [Target], tolerance: Tolerance) -> Fret {
     invariant every i in 0..row.size {
       wires_under(pieces, i) == if i < stops.size { 1 } else { 0 }
     }
+
+    invariant one_wire_each(pieces, stops.size)
+    invariant if pieces.size > 0 { pieces[pieces.size - 1].end == stops.size }
 
     first = stops.size
     run = longest_run(neck, row[first..], tolerance)
