@@ -34,13 +34,17 @@ pub fn build(design: Design) -> Board {
   Board { neck, frets, end }
 }
 
-// Each string has one stop at this fret, with one wire under it, within the tolerance of its note.
+// Each string has one stop at this fret, within the tolerance of its note. It has one wire under
+// it, whose line crosses it at that stop.
 spec fn plays_its_notes(placed: Fret, number: Int, neck: Neck, design: Design) -> Bool {
   placed.stops.size == neck.strings.size
     and fret.one_wire_each(placed.pieces, neck.strings.size)
     and every i in 0..neck.strings.size {
       placed.stops[i].ideal == ideal_length(design.scale, neck.strings[i], u32(number))
         and placed.stops[i].error().abs() <= design.tolerance
+    }
+    and every piece in placed.pieces {
+      every i in piece.first..piece.end { fret.is_on(placed.stops[i], piece.line, neck.strings[i]) }
     }
 }
 
@@ -63,6 +67,7 @@ fn targets(scale: Scale, strings: [String], number: u32) -> List<Target> {
   claim if succeeds {
     result.size == strings.size
       and every i in 0..result.size { result[i].ideal == ideal_length(scale, strings[i], number) }
+      and every i in 0..result.size { identical(result[i].string, strings[i]) }
   }
 
   var row = List<Target>()

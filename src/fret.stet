@@ -1,7 +1,7 @@
 // Decides whether a row of notes gets one straight fret, or a fret that's split into pieces.
 // `fit` only proposes lines. One is accepted here if it keeps all of its strings in tune.
 import ./fit { Target }
-import ./neck { Neck }
+import ./neck { Neck, String }
 import ./plane { Line }
 import ./units { Cents, Length, Tolerance, pitch_error, to_float }
 
@@ -44,10 +44,23 @@ spec fn wires_under(pieces: [Piece], string: Int) -> Int {
   pieces.count(piece => piece.first <= string < piece.end)
 }
 
+// Each stop is where the line of the piece under it crosses its string.
+spec fn on_their_wires(stops: [Stop], pieces: [Piece], row: [Target]) -> Bool {
+  every piece in pieces {
+    piece.end <= stops.size <= row.size
+      and every i in piece.first..piece.end { is_on(stops[i], piece.line, row[i].string) }
+  }
+}
+
+pub spec fn is_on(stop: Stop, line: Line, string: String) -> Bool {
+  units.to_mm(string.path.distance_to(line)) + stop.actual == string.length
+}
+
 // Uses as few pieces as it can, and of the ways to do that, one whose worst error is least.
 pub fn place(neck: Neck, row: [Target], tolerance: Tolerance) -> Fret {
   claim in_tune(result.stops, row, tolerance)
   claim one_wire_each(result.pieces, row.size)
+  claim on_their_wires(result.stops, result.pieces, row)
 
   var best = fewest_pieces(neck, row, tolerance)
   while best.is_split() {
@@ -65,6 +78,7 @@ pub fn place(neck: Neck, row: [Target], tolerance: Tolerance) -> Fret {
 fn fewest_pieces(neck: Neck, row: [Target], tolerance: Tolerance) -> Fret {
   claim in_tune(result.stops, row, tolerance)
   claim one_wire_each(result.pieces, row.size)
+  claim on_their_wires(result.stops, result.pieces, row)
 
   var stops = List<Stop>(), pieces = List<Piece>()
   while stops.size < row.size {
@@ -73,6 +87,7 @@ fn fewest_pieces(neck: Neck, row: [Target], tolerance: Tolerance) -> Fret {
     }
 
     invariant one_wire_each(pieces, stops.size)
+    invariant on_their_wires(stops, pieces, row)
     invariant if pieces.size > 0 { pieces[pieces.size - 1].end == stops.size }
 
     first = stops.size
@@ -87,11 +102,17 @@ fn fewest_pieces(neck: Neck, row: [Target], tolerance: Tolerance) -> Fret {
 // Neighboring strings that share a line.
 data Run { line: Line, stops: List<Stop> }
 
+spec fn on_its_line(run: Run, row: [Target]) -> Bool {
+  run.stops.size <= row.size
+    and every i in 0..run.stops.size { is_on(run.stops[i], run.line, row[i].string) }
+}
+
 // Takes as many strings as can share a line, from the start of `row`.
 fn longest_run(neck: Neck, row: [Target], tolerance: Tolerance) -> Run {
   require row.size > 0
   claim 1 <= result.stops.size <= row.size
   claim in_tune(result.stops, row[..result.stops.size], tolerance)
+  claim on_its_line(result, row)
 
   // Most frets are straight, so try that first.
   if row.size >= 2 and straight_run(neck, row, tolerance) is some(whole) { return whole }
@@ -105,16 +126,18 @@ fn longest_run(neck: Neck, row: [Target], tolerance: Tolerance) -> Run {
 // A string with a wire of its own is exactly in tune. The wire follows the fan.
 fn lone_run(neck: Neck, target: Target) -> Run {
   slant = neck.fan_slant(to_float(target.ideal) / to_float(target.string.length))
-  Run {
-    line: Line.through(target.point(), slant),
-    stops: [Stop { ideal: target.ideal, actual: target.ideal }],
-  }
+  line = Line.through(target.point(), slant)
+
+  // It's the line that gets sawn, so measure it like any other.
+  exact = Stop { ideal: target.ideal, actual: target.ideal }
+  if stop_on(line, target) != exact { panic("a line through a string's point crosses it there") }
+  Run { line, stops: [exact] }
 }
 
 // Returns none if even the best line leaves a string out of tune.
 fn straight_run(neck: Neck, row: [Target], tolerance: Tolerance) -> Run? {
   require row.size >= 2
-  claim if result is some(run) { in_tune(run.stops, row, tolerance) }
+  claim if result is some(run) { in_tune(run.stops, row, tolerance) and on_its_line(run, row) }
 
   line = fit.best_line(row, neck.max_slant())
   var stops = List<Stop>()
