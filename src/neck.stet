@@ -46,8 +46,26 @@ pub spec fn evenly_strung(strings: [String], plans: [StringPlan]) -> Bool {
     }
 }
 
+// Each string has the thickness and the tuning that the design gives it, and any length too.
+pub spec fn as_planned(strings: [String], plans: [StringPlan]) -> Bool {
+  strings.size == plans.size and every i in 0..plans.size {
+    strings[i].thickness == plans[i].thickness
+      and strings[i].open == plans[i].open
+      and if plans[i].length is some(length) { strings[i].length == length }
+  }
+}
+
+// No notch is nearer than the margin to either end of the nut.
+pub spec fn within_margins(neck: Neck, design: Design) -> Bool {
+  neck.nut_width == design.nut_width and every string in neck.strings {
+    design.margin <= string.notch.start and string.notch.end <= design.nut_width - design.margin
+  }
+}
+
 pub fn lay_out(design: Design) -> Neck {
+  claim if succeeds { as_planned(result.strings, design.strings) }
   claim if succeeds { evenly_strung(result.strings, design.strings) }
+  claim if succeeds { within_margins(result, design) }
 
   notches = nut.notches(design.nut_width, design.margin, design.strings.map(plan => plan.thickness))
     else fail NeckError.nut_too_narrow
@@ -63,6 +81,7 @@ pub fn lay_out(design: Design) -> Neck {
   var strings = List<String>()
   for i, plan in design.strings {
     invariant strings.size == i and every k in 0..i { strings[k].notch == notches[k] }
+    invariant as_planned(strings, design.strings[..i])
 
     start = nut_line.at(y_at_nut(design, notches[i]))
     aim = bridge.at(first_saddle.y + spacing * F64(i))

@@ -32,6 +32,10 @@ pub fn notches(width: Length, margin: Length, thicknesses: [Length]) -> List<Not
     cut[0].start == margin and 0 <= (width - margin - cut[cut.size - 1].end).units < cut.size - 1
   }
 
+  claim if result is some(cut) {
+    every notch in cut { margin <= notch.start and notch.end <= width - margin }
+  }
+
   spare: Mm = width - margin * 2 - thicknesses.sum()
   gap = spare.div(thicknesses.size - 1, :down)
   if gap <= 0 { return none }
@@ -39,6 +43,8 @@ pub fn notches(width: Length, margin: Length, thicknesses: [Length]) -> List<Not
   var placed = List<Notch>(), start: Mm = margin
   for at, thickness in thicknesses {
     invariant placed.size == at and start == margin + thicknesses[..at].sum() + gap * at
+    invariant margin <= start
+    invariant every notch in placed { margin <= notch.start and notch.end + gap <= start }
     invariant if at > 0 {
       placed[0].start == margin and placed[at - 1].end + gap == start
     }
