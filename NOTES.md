@@ -25,5 +25,5 @@
 - Wire lengths are flat slot lengths, rounded up to 0.1 mm, with nothing added for a radius or for trimming.
 - A slant is positive if the last string's end is nearer to the bridge.
 - A fret that comes within 2 mm of the one before, or of the nut, gets a warning in the report, and is still drawn.
-- A design is refused if its strings would touch, if the board would end within 1 mm of a saddle, if a string would splay by 1 in 2 or more, or if the fan is so steep that frets would nearly run along the strings.
+- A design is refused if any two strings would touch, if one would hang over the edge of the board, if the board would end within 1 mm of a saddle, if a string would splay by 1 in 2 or more, or if the fan is so steep that frets would nearly run along the strings.
 - `--out` makes its folder and replaces the three templates one at a time, but never the design itself. A refused design writes nothing.

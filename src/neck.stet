@@ -21,12 +21,20 @@ pub fn String.saddle(self) -> Point { @path.at(to_float(@length)) }
 // Where to stop the string so that `sounding` millimeters of it vibrate.
 pub fn String.stopped_at(self, sounding: F64) -> Point { @path.at(to_float(@length) - sounding) }
 
+// The string's edge toward the first string's side if `side` is -1, or the last one's if it's 1.
+fn String.edge(self, side: F64) -> Ray {
+  reach = to_float(@thickness) / 2.0 * @path.taper.hypot(1.0)
+  Ray { ..@path, start: @path.start.moved(0.0, side * reach) }
+}
+
 pub data Neck { strings: List<String>, nut: Line, bridge: Line, nut_width: Length }
   where strings.size >= 2
 
 pub table NeckError | message: Str {
   nut_too_narrow    | "the strings and margins don't fit in nut-width"
   strings_touch     | "strings would touch before their saddles: raise heel-width"
+  touch_at_nut      | "strings would touch where they splay from the nut: raise nut-width"
+  over_edge         | "an outer string would hang over the edge of the board: raise margin"
   too_splayed       | "the strings splay too much for their lengths: check the widths and the frets"
   too_fanned        | "the fan is too steep for the neck's taper: bring the outer lengths closer"
   too_long          | "an auto string would be over 100 m long"
@@ -124,20 +132,36 @@ fn stretch(plan: StringPlan, notch: Notch, start: Point, aim: Point) -> String {
 }
 
 fn Neck.check_playable(self) {
-  for i in 1..@strings.size {
-    if touch(@strings[i - 1], @strings[i]) { fail NeckError.strings_touch }
+  // Two strings needn't be neighbors to touch, since those between them may be shorter.
+  for i, string in @strings {
+    if @strings[..i].any(before => touch(before, string)) { fail NeckError.strings_touch }
   }
 
   steepest = @max_slant()
   if @strings.any(string => steepest * string.path.taper.abs() >= max_skew) {
     fail NeckError.too_fanned
   }
+
+  @check_room_at_nut()
 }
 
-// Neighbors are apart at the nut, so it's enough to look where the shorter one ends.
+// A string that splays from a slanted nut covers a little more of its face than the notch does.
+fn Neck.check_room_at_nut(self) {
+  for i in 1..@strings.size {
+    if @strings[i].edge(-1.0).meet(@nut).y <= @strings[i - 1].edge(1.0).meet(@nut).y {
+      fail NeckError.touch_at_nut
+    }
+  }
+
+  first = @strings[0].edge(-1.0).meet(@nut)
+  last = @strings[@strings.size - 1].edge(1.0).meet(@nut)
+  if max(-first.y, last.y) > to_float(@nut_width) / 2.0 { fail NeckError.over_edge }
+}
+
+// If they're apart at the nut, it's enough to look where the shorter one ends.
 fn touch(a: String, b: String) -> Bool {
   x = min(a.saddle().x, b.saddle().x)
-  b.path.y_at(x) - a.path.y_at(x) <= to_float(a.thickness + b.thickness) / 2.0
+  b.edge(-1.0).y_at(x) <= a.edge(1.0).y_at(x)
 }
 
 // The gap between the edges of any two neighboring strings at the nut.

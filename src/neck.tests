@@ -57,3 +57,88 @@ test "a neck that can't be strung is refused" {
   ) fails NeckError.too_splayed
   expect neck_of(fanned_seven.replace("27in", "270in")) fails NeckError.too_fanned
 }
+
+test "strings can't touch beyond the saddle of a short one between them" {
+  // The outer strings are 1 mm thick, and their saddles are 0.98 mm apart, and then 1.02.
+  text = parallel("600", "500", "600")
+  expect neck_of(text.replace("heel-width 27", "heel-width 17.49")) fails NeckError.strings_touch
+  expect neck_of(text.replace("heel-width 27", "heel-width 17.51")) succeeds
+}
+
+// Thick strings that splay from a steep nut.
+fn steep_bass(first: Int, last: Int, more: Str) -> Neck {
+  neck_of("""
+    string {first} 3
+    string auto 3
+    string {last} 3
+    heel-width 30
+    equal 12
+    frets 12
+    perpendicular 12
+    {more}
+    """)
+}
+
+test "strings can't touch where they leave a slanted nut" {
+  // With a slant of 3.2 and a taper of 0.025, the short string's edge is 0.13 mm past its notch.
+  (first, last) = each((600, 640), (640, 600))
+  expect steep_bass(first, last, "nut-width 15.24") fails NeckError.touch_at_nut
+  expect steep_bass(first, last, "nut-width 15.28").gap() == 0.14
+}
+
+test "a string can't hang over the end of a slanted nut" {
+  // With a slant of 2.6 and a taper of 0.032, the short string's edge is 0.134 mm past its notch.
+  (first, last) = each((600, 640), (640, 600))
+  expect steep_bass(first, last, "nut-width 11\nmargin 0.13") fails NeckError.over_edge
+  expect steep_bass(first, last, "nut-width 11\nmargin 0.14") succeeds
+}
+
+// Three strings at the limits of what can be strung, or none if the design is refused. `spread` is
+// the distance between the outer saddles.
+fn cramped_neck(middle: Str, last: Int, gap: F64, margin: F64, spread: F64) -> Neck? {
+  outside = 2.0 * margin + 2.0
+  nut_spread = 2.0 * gap + 4.0
+  neck_of("""
+    string 600 3
+    string {middle} 2
+    string {last} 1
+    nut-width {(outside + nut_spread).to_fixed(3)}
+    heel-width {(outside + (nut_spread + spread) / 2.0).to_fixed(3)}
+    margin {margin}
+    equal 12
+    frets 12
+    """) catch NeckError(_) {
+    return none
+  }
+}
+
+// Where a cut square across the neck at x enters and leaves the string.
+fn String.cut_at(self, x: F64) -> (F64, F64) {
+  (start, end) = (@path.start, @saddle())
+  center = start.y + (end.y - start.y) * (x - start.x) / (end.x - start.x)
+  half = to_float(@thickness) / 2.0 * start.distance_to(end) / (end.x - start.x)
+  (center - half, center + half)
+}
+
+test "however cramped a neck is, no string touches another or hangs off it" {
+  neck = cramped_neck(
+    middle: each("auto", "450", "700"),
+    last: each(520, 600, 680),
+    gap: each(0.01, 0.1, 1.0, 12.0),
+    margin: each(0.01, 0.1, 3.0),
+    spread: each(1.0, 3.0, 5.0, 20.0, 60.0),
+  ) else return
+
+  // Strings are straight, so they're closest where one of them starts or ends.
+  for x in neck.strings.flat_map(string => [string.path.start.x, string.saddle().x]) {
+    var free_from = neck.border(0).y_at(x)
+    for string in neck.strings {
+      if x < string.path.start.x or x > string.saddle().x { continue }
+      (near, far) = string.cut_at(x)
+      expect free_from < near
+      free_from = far
+    }
+
+    expect free_from < neck.border(3).y_at(x)
+  }
+}
