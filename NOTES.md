@@ -21,7 +21,7 @@
 - A setting other than `string` can't be given twice.
 - The outer strings keep their margins at the last fret. At the line between their saddles, the strings' centers are evenly spaced.
 - `perpendicular` counts frets from the scale's root, whatever the strings are tuned to.
-- A piece of a split fret ends in the middle of the gap between two strings. A piece under just one string follows the fan.
+- A piece of a split fret ends in the middle of the gap between two strings, measured square across the neck. A piece under just one string follows the fan.
 - Wire lengths are flat slot lengths, rounded up to 0.1 mm, with nothing added for a radius or for trimming.
 - A slant is positive if the last string's end is nearer to the bridge.
 - A fret that comes within 2 mm of the one before, or of the nut, gets a warning in the report, and is still drawn.

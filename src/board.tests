@@ -38,6 +38,26 @@ test "the pieces of a fret end in the middle of a gap" {
   expect slots.map(slot => slot.wire()) == [8.5, 10.0, 8.5]
 }
 
+test "each string lies over its own piece, even where the strings nearly meet" {
+  board = board_of("""
+    string 600 0.2
+    string 700 0.2 open 1
+    nut-width 60
+    heel-width 8.2
+    notes 9/8 2
+    frets 11
+    perpendicular 40
+    overhang 1
+    """)
+  expect board.frets[10].is_split()
+  for piece in board.frets.flat_map(placed => placed.pieces) {
+    slot = slot_for(board.neck, piece)
+    for string in board.neck.strings[piece.first..piece.end] {
+      expect slot.start.y + 0.1 < string.path.meet(piece.line).y < slot.end.y - 0.1
+    }
+  }
+}
+
 test "a slanted fret takes more wire, rounded up" {
   board = board_of(parallel("600", "auto", "640", "perpendicular 0"))
   expect slot_for(board.neck, board.frets[11].pieces[0]).wire() == 38.2  // 27 mm at 45 degrees

@@ -204,9 +204,5 @@ pub fn Neck.border(self, i: Int) -> Ray {
   before = @strings[i - 1]
   if i == @strings.size { return Ray { ..before.path, start: @nut.at(half) } }
 
-  after = @strings[i]
-  Ray {
-    start: @nut.at(to_float(before.notch.end + after.notch.start) / 2.0 - half),
-    taper: (before.path.taper + after.path.taper) / 2.0,
-  }
+  before.edge(1.0).midway_to(@strings[i].edge(-1.0))
 }

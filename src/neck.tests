@@ -93,9 +93,13 @@ test "a string can't hang over the end of a slanted nut" {
   expect steep_bass(first, last, "nut-width 11\nmargin 0.14") succeeds
 }
 
-// Three strings at the limits of what can be strung, or none if the design is refused. `spread` is
-// the distance between the outer saddles.
-fn cramped_neck(middle: Str, last: Int, gap: F64, margin: F64, spread: F64) -> Neck? {
+// Three strings at the limits of what can be strung, or none if the design is refused.
+fn each_cramped_neck() -> Neck? {
+  middle = each("auto", "450", "700")
+  last = each(520, 600, 680)
+  gap = each(0.01, 0.1, 1.0, 12.0)
+  margin = each(0.01, 0.1, 3.0)
+  bridge_spread = each(1.0, 3.0, 5.0, 20.0, 60.0)
   outside = 2.0 * margin + 2.0
   nut_spread = 2.0 * gap + 4.0
   neck_of("""
@@ -103,7 +107,7 @@ fn cramped_neck(middle: Str, last: Int, gap: F64, margin: F64, spread: F64) -> N
     string {middle} 2
     string {last} 1
     nut-width {(outside + nut_spread).to_fixed(3)}
-    heel-width {(outside + (nut_spread + spread) / 2.0).to_fixed(3)}
+    heel-width {(outside + (nut_spread + bridge_spread) / 2.0).to_fixed(3)}
     margin {margin}
     equal 12
     frets 12
@@ -121,13 +125,7 @@ fn String.cut_at(self, x: F64) -> (F64, F64) {
 }
 
 test "however cramped a neck is, no string touches another or hangs off it" {
-  neck = cramped_neck(
-    middle: each("auto", "450", "700"),
-    last: each(520, 600, 680),
-    gap: each(0.01, 0.1, 1.0, 12.0),
-    margin: each(0.01, 0.1, 3.0),
-    spread: each(1.0, 3.0, 5.0, 20.0, 60.0),
-  ) else return
+  neck = each_cramped_neck() else return
 
   // Strings are straight, so they're closest where one of them starts or ends.
   for x in neck.strings.flat_map(string => [string.path.start.x, string.saddle().x]) {
@@ -140,5 +138,16 @@ test "however cramped a neck is, no string touches another or hangs off it" {
     }
 
     expect free_from < neck.border(3).y_at(x)
+  }
+}
+
+test "a border stays in the middle of its gap, all along a tapered neck" {
+  neck = each_cramped_neck() else return
+  for i in 1..neck.strings.size {
+    for x in [-150.0, 0.0, 200.0] {
+      (_, gap_start) = neck.strings[i - 1].cut_at(x)
+      (gap_end, _) = neck.strings[i].cut_at(x)
+      expect neck.border(i).y_at(x).is_near((gap_start + gap_end) / 2.0, 1e-9)
+    }
   }
 }

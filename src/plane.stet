@@ -37,6 +37,15 @@ pub fn Ray.at(self, distance: F64) -> Point {
 
 pub fn Ray.y_at(self, x: F64) -> F64 { @start.y + @taper * (x - @start.x) }
 
+// The ray that's halfway between these two at every x.
+pub fn Ray.midway_to(self, other: Ray) -> Ray {
+  x = (@start.x + other.start.x) / 2.0
+  Ray {
+    start: Point { x, y: (@y_at(x) + other.y_at(x)) / 2.0 },
+    taper: (@taper + other.taper) / 2.0,
+  }
+}
+
 // How far along the ray it crosses `line`. That's negative if the line is behind its start.
 pub fn Ray.distance_to(self, line: Line) -> F64 {
   run = (line.at(@start.y).x - @start.x) / (1.0 - line.slant * @taper)
