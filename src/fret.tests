@@ -1,4 +1,5 @@
 import ./design
+import ./samples { parallel }
 
 // Parallel strings of 600 mm, 10 mm apart, with the nut at x = 0.
 fn square_neck(strings: Int) -> Neck {
@@ -35,6 +36,24 @@ test "two strings don't share a wire that's too steep to play" {
   apart = fret_for([300, 310], 2)
   expect apart.spans() == "0..1 1..2"
   expect apart.pieces[1].line == Line { x: 290.0, slant: 0.0 }
+}
+
+test "on a fanned neck, two strings share a wire that's as steep as the bridge, and no steeper" {
+  // The bridge goes 10 mm along the neck from one string to the next.
+  fanned = neck.lay_out(design.read(parallel("600", "610", "620", "perpendicular 0")))
+  cases: List<(Length, Text)> = [
+    (300.01, "0..2"),
+    (299.99, "0..1 1..2"),
+    (319.99, "0..2"),
+    (320.01, "0..1 1..2"),
+  ]
+  for (ideal, spans) in cases {
+    row = [
+      Target { string: fanned.strings[0], ideal: 300 },
+      Target { string: fanned.strings[1], ideal },
+    ]
+    expect place(fanned, row, 0).spans() == spans
+  }
 }
 
 test "the split is where it leaves the least error, and not where the first piece runs out" {

@@ -39,6 +39,15 @@ test "auto saddles are evenly spaced on a straight bridge" {
   }
 }
 
+test "a fret may lean as far as the nut or the bridge, or else 15 degrees" {
+  // The outer strings are 20 mm apart.
+  (long, perpendicular, slant) =
+    each(("640", 0, 2.0), ("640", 12, 1.0), ("640", 24, 1.5), ("606", 0, 0.3), ("605", 0, 0.267949))
+  (first, last) = each(("600", long), (long, "600"))
+  neck = neck_of(parallel(first, "auto", last, "perpendicular {perpendicular}"))
+  expect neck.max_slant().is_near(slant, 1e-6)
+}
+
 test "a neck that can't be strung is refused" {
   expect neck_of(
     fanned_seven.replace("nut-width 48", "nut-width 11")
