@@ -6,7 +6,7 @@ pub table Tuning | setting: Str {
   just_major     | "notes 9/8 5/4 4/3 3/2 5/3 15/8 2"
 }
 
-pub fn Tuning.frequency(self, degree: Int) -> F64 {
+fn Tuning.frequency(self, degree: Int) -> F64 {
   match self {
     :twelve_equal => F64(2).pow(F64(degree) / 12.0)
     :bohlen_pierce => F64(3).pow(F64(degree) / 13.0)
@@ -32,6 +32,16 @@ pub data Instrument {
 pub fn Instrument.string_count(self) -> Int { 2 + @count % 7 }
 pub fn Instrument.fret_count(self) -> Int { 4 + @extra_frets }
 
+pub fn Instrument.nut_width(self) -> F64 { F64(7 * @string_count() + 3) }
+pub fn Instrument.heel_width(self) -> F64 { F64(9 * @string_count() + 3) }
+pub fn Instrument.thickness(self, i: Int) -> F64 { F64(2 + @strings[i].gauge) / 10.0 }
+
+// The ratio of a fret's note on string i to the open string.
+pub fn Instrument.interval(self, i: Int, fret: Int) -> F64 {
+  open = @strings[i].open
+  @tuning.frequency(open + fret) / @tuning.frequency(open)
+}
+
 pub fn Instrument.length(self, i: Int) -> F64 {
   F64(640 + (@fan - 4) * i) + F64(@strings[i].bend) / 2.0
 }
@@ -39,12 +49,12 @@ pub fn Instrument.length(self, i: Int) -> F64 {
 pub fn Instrument.design_text(self) -> Text {
   var text = ""
   for i, string in @strings[..@string_count()] {
-    text.add("string {@length(i)} {F64(2 + string.gauge) / 10.0} open {string.open}\n")
+    text.add("string {@length(i)} {@thickness(i)} open {string.open}\n")
   }
 
   text + """
-    nut-width {7 * @string_count() + 3}
-    heel-width {9 * @string_count() + 3}
+    nut-width {@nut_width()}
+    heel-width {@heel_width()}
     {@tuning.setting}
     frets {@fret_count()}
     perpendicular {@perpendicular}

@@ -5,9 +5,39 @@ import ./board_template
 import ./bridge_template
 import ./design
 import ./instrument { Instrument }
-import ./measure { number, paths }
+import ./measure { attribute, number, paths }
+import ./nut_template
 import ./plane { Point }
 import ./report
+import ./sheet { Pen }
+
+const default_margin = 3.0
+
+// All that the maker is given.
+data Printout { board: Text, nut: Text, bridge: Text, report: Text }
+
+fn print(made: Instrument) -> Printout {
+  plan = design.read(made.design_text())
+  built = board.build(plan)
+  Printout {
+    board: board_template.draw("", built),
+    nut: nut_template.draw("", built.neck),
+    bridge: bridge_template.draw("", built),
+    report: report.write(plan, built),
+  }
+}
+
+fn Printout.nuts(self) -> List<Point> { paths(@board, ["string"]).map(line => line[0]) }
+fn Printout.saddles(self) -> List<Point> { paths(@bridge, ["string"]).map(line => line[1]) }
+fn Printout.slots(self) -> List<List<Point>> { paths(@board, ["fret", "piece"]) }
+
+// The board's corners, starting at the nut on the first string's side.
+fn Printout.corners(self) -> List<Point> { paths(@board, ["outline"])[0] }
+
+fn middle(a: Point, b: Point) -> Point { Point { x: (a.x + b.x) / 2.0, y: (a.y + b.y) / 2.0 } }
+
+// The y at x of the line through a and b.
+fn y_on(a: Point, b: Point, x: F64) -> F64 { a.y + (b.y - a.y) * (x - a.x) / (b.x - a.x) }
 
 // The share of the string that's beyond the slot, or none if the slot isn't under it.
 fn sounding_share(nut: Point, saddle: Point, slot: [Point]) -> F64? {
@@ -20,22 +50,18 @@ fn side(a: Point, b: Point, p: Point) -> F64 {
   (b.x - a.x) * (p.y - a.y) - (b.y - a.y) * (p.x - a.x)
 }
 
-// The words of each row in the report's table of wires: fret, length, slant, and then the errors.
-fn wire_rows(printed: Str) -> List<List<Str>> {
-  section = printed.split_text("\n\n").first_where(text => text.starts_with("Each wire"))
-    else panic("the report lists the wires")
+// The words of each row in one of the report's tables.
+fn Printout.rows(self, heading: Str) -> List<List<Str>> {
+  section = @report.split_text("\n\n").first_where(text => text.starts_with(heading))
+    else panic("the report has that table")
   section.lines()[2..].map(line => line.words().list())
 }
 
 test "a neck that's cut on the lines plays each note once, as the report says" (made: Instrument) {
-  plan = design.read(made.design_text())
-  built = board.build(plan)
-  board_svg = board_template.draw("", built)
-  nuts = paths(board_svg, ["string"]).map(line => line[0])
-  saddles = paths(bridge_template.draw("", built), ["string"]).map(line => line[1])
-  slots = paths(board_svg, ["fret", "piece"])
-  printed = report.write(plan, built)
-  rows = wire_rows(printed)
+  printed = print(made)
+  (nuts, saddles, slots) = (printed.nuts(), printed.saddles(), printed.slots())
+  rows = printed.rows("Each wire")  // The fret, the length, the slant, and then the errors.
+  positions = printed.rows("From the nut")
 
   expect nuts.size == made.string_count() and rows.size == slots.size
   for i, nut in nuts {
@@ -53,9 +79,10 @@ test "a neck that's cut on the lines plays each note once, as the report says" (
       frets_met[i] += 1
       expect rows[at][0] == "{frets_met[i]}"
 
-      open = made.strings[i].open
-      wanted = made.tuning.frequency(open + frets_met[i]) / made.tuning.frequency(open)
-      heard = 1200.0 * (1.0 / share / wanted).log2()
+      from_nut = number(positions[frets_met[i] - 1][i + 1])
+      expect from_nut.is_near(made.length(i) * (1.0 - share), 0.0055)
+
+      heard = 1200.0 * (1.0 / share / made.interval(i, frets_met[i])).log2()
       expect heard.abs() <= F64(made.tolerance) + 0.003
       expect heard.is_near(number(rows[at][column]), 0.003)
       column += 1
@@ -65,4 +92,106 @@ test "a neck that's cut on the lines plays each note once, as the report says" (
   }
 
   expect frets_met.all(met => met == made.fret_count())
+}
+
+test "the outer strings keep their margins at the last fret, however they're tuned" (
+  made: Instrument,
+) {
+  printed = print(made)
+  corners = printed.corners()
+  (i, outward, edge) = each(
+    (0, -1.0, [corners[0], corners[1]]),
+    (made.string_count() - 1, 1.0, [corners[3], corners[2]]),
+  )
+  (nut, saddle) = (printed.nuts()[i], printed.saddles()[i])
+  inset = default_margin + made.thickness(i) / 2.0
+  last_stop_y = saddle.y + (nut.y - saddle.y) / made.interval(i, made.fret_count())
+  expect (outward * last_stop_y + inset).is_near(made.heel_width() / 2.0, 2e-4)
+
+  // The board's edge runs beside the string all the way.
+  beside = edge.map(corner => corner.y - y_on(nut, saddle, corner.x))
+  expect beside[0].is_near(beside[1], 3e-4)
+}
+
+test "a slot ends at the edge of the board, or in the middle of a gap" (made: Instrument) {
+  printed = print(made)
+  (nuts, saddles, corners) = (printed.nuts(), printed.saddles(), printed.corners())
+  for tip in printed.slots().flat_map(slot => slot) {
+    centers = List.filled_by(nuts.size, i => y_on(nuts[i], saddles[i], tip.x))
+    next = centers.count(center => center < tip.y)
+    if next == 0 {
+      expect tip.y.is_near(y_on(corners[0], corners[1], tip.x), 2e-4)
+    } else if next == nuts.size {
+      expect tip.y.is_near(y_on(corners[3], corners[2], tip.x), 2e-4)
+    } else {
+      // A string that splays is a little wider than its thickness, square across the neck.
+      room = [next - 1, next].map(i => {
+        width = made.thickness(i) * made.length(i) / (saddles[i].x - nuts[i].x)
+        (centers[i] - tip.y).abs() - width / 2.0
+      })
+
+      expect room[0].is_near(room[1], 3e-4)
+    }
+  }
+}
+
+test "the nut has a notch under each string, with equal gaps between the margins" (
+  made: Instrument,
+) {
+  printed = print(made)
+  (nuts, corners) = (printed.nuts(), printed.corners())
+  expect paths(printed.nut, ["outline"])[0][..2] == [corners[0], corners[3]]
+  expect (corners[3].y - corners[0].y).is_near(made.nut_width(), 2e-4)
+
+  all_strings = List.filled_by(nuts.size, i => made.thickness(i)).sum()
+  gap = (made.nut_width() - 2.0 * default_margin - all_strings) / F64(nuts.size - 1)
+  notches = paths(printed.nut, ["notch"])
+  expect notches.size == nuts.size
+
+  var y = corners[0].y + default_margin
+  for i, notch in notches {
+    expect notch[0].y.is_near(y, 2e-4) and notch[1].y.is_near(y + made.thickness(i), 2e-4)
+    expect middle(notch[0], notch[1]).distance_to(nuts[i]) < 2e-4
+    y += made.thickness(i) + gap
+  }
+}
+
+test "the bridge's template lines up with the board, and has a cross at each saddle" (
+  made: Instrument,
+) {
+  printed = print(made)
+  expect paths(printed.bridge, ["outline"])[0] == printed.corners()[1..3]
+
+  (arms, saddles) = (paths(printed.bridge, ["saddle"]), printed.saddles())
+  expect arms.size == 2 * saddles.size
+  for at, arm in arms {
+    expect middle(arm[0], arm[1]).distance_to(saddles[at / 2]) < 2e-4
+  }
+}
+
+test "the board's template lists the report's wires, and both add them up" (made: Instrument) {
+  printed = print(made)
+  rows = printed.rows("Each wire")
+  for fret in 1..=made.fret_count() {
+    lengths = rows.filter(row => row[0] == "{fret}").map(row => row[1]).join(" + ")
+    expect [">", "> "].any(start => printed.board.contains("{start}{fret}: {lengths}<"))
+  }
+
+  total = rows.sum(row => number(row[1])).to_fixed(1)
+  expect printed.board.contains(" {total} mm in all")
+  expect printed.report.contains("Fret wire    {total} mm")
+}
+
+test "each template is full size, and no line runs off its page" (made: Instrument) {
+  printed = print(made)
+  for svg in [printed.board, printed.nut, printed.bridge] {
+    view = attribute(svg, "viewBox")
+    [left, top, width, height] = view.words().list() else panic("a viewBox has four numbers")
+    expect attribute(svg, "width") == "{width}mm" and attribute(svg, "height") == "{height}mm"
+
+    for path in paths(svg, Pen.all.map(pen => pen.name)) {
+      expect path.all(point => 0.0 < point.x - number(left) < number(width))
+      expect path.all(point => 0.0 < point.y - number(top) < number(height))
+    }
+  }
 }
