@@ -24,14 +24,15 @@ Options is cli.Cli { design as "DESIGN", out as "-o --out FOLDER" }
 type Failure { exit_code: u8, message: Text }
 
 fn run(options: Options) {
-  plan = design.read(read_text(options.design))
+  // A refused design writes nothing.
+  claim before save(_, _, _) { board.build returned _ }
+  claim never uses files except [files.read, save]
+
+  source = read_source(options.design)
+  plan = design.read(source.text)
   built = board.build(plan)
   if options.out is some(folder) {
-    save(
-      folder.path(),
-      templates(plan.title, built),
-      source: options.design.path(),
-    ) catch io.Error(e) {
+    save(folder.path(), templates(plan.title, built), source) catch io.Error(e) {
       fail Failure { exit_code: 3, message: "the templates weren't all saved: {e}" }
     }
   }
@@ -51,9 +52,9 @@ fn templates(title: Str, built: board.Board) -> List<Template> {
   ]
 }
 
-fn save(folder: Path, files: [Template], source: Path?) {
+fn save(folder: Path, files: [Template], source: Source) {
   for file in files {
-    if source is some(path) and io.is_same_file(path, "{folder}/{file.name}") {
+    if source.is_at("{folder}/{file.name}") {
       fail Failure { exit_code: 2, message: "{file.name} would replace the design" }
     }
   }
@@ -62,12 +63,26 @@ fn save(folder: Path, files: [Template], source: Path?) {
   for file in files { io.save("{folder}/{file.name}", file.svg) }
 }
 
-fn read_text(file: cli.FileOrDash) -> Text {
-  bytes = (io.reader_or_stdin(file.path()).read_all()) catch e {
-    fail Failure { exit_code: 2, message: "{e}" }
-  }
+// A design's text, and the file that holds it, unless it was piped in.
+data Source { text: Text, file: io.Stat? }
 
-  bytes.into_text() else fail Failure { exit_code: 2, message: "the design isn't UTF-8 text" }
+fn Source.is_at(self, path: Path) -> Bool {
+  @file is some(own) and io.stat(path) is some(other) and own.is_same_file(other)
+}
+
+fn read_source(name: cli.FileOrDash) -> Source {
+  (bytes, file) = read_input(name.path()) catch e { fail Failure { exit_code: 2, message: "{e}" } }
+  text = bytes.into_text()
+    else fail Failure { exit_code: 2, message: "the design isn't UTF-8 text" }
+  Source { text, file }
+}
+
+fn read_input(name: Path?) -> (List<u8>, io.Stat?) {
+  if name is some(path) { return (io.reader(path).read_all(), io.stat(path)) }
+
+  // Standard input may have been redirected from a file.
+  if io.open_stdin() is some(file) { return (file.read_all(), file.stat()) }
+  (io.read_stdin(), none)
 }
 
 fn complain(exit_code: u8, message: Str) -> u8 {

@@ -84,11 +84,26 @@ test "--out saves the templates, and prints the same report" with scenarios {
   })
 }
 
+const template_names: [Str; 3] = ["board.svg", "nut.svg", "bridge.svg"]
+
 test "a template never replaces the design" with scenarios {
+  name = each(template_names)
   with_tool(() => {
-    write_file("board.svg", fanned_seven)
-    expect run_command("board.svg -o .") == refusal(2, "board.svg would replace the design")
-    expect read_file("board.svg") == fanned_seven
+    write_file(name, fanned_seven)
+    expect run_command("{name} -o .") == refusal(2, "{name} would replace the design")
+    expect read_file(name) == fanned_seven
+    expect template_names.count(other => read_file(other) is not none) == 1
+  })
+}
+
+test "a refused design leaves the old templates, and a good one replaces them" with scenarios {
+  with_tool(() => {
+    for name in template_names { write_file(name, "old") }
+    expect run_command("- -o .", input: fanned_seven + "overhang 200").exit_code == 1
+    expect template_names.all(name => read_file(name) == "old")
+
+    expect run_command("seven -o .").exit_code == 0
+    expect template_names.all(name => read_file(name)?.starts_with("<svg") == true)
   })
 }
 

@@ -23,6 +23,14 @@ expect_exit 0 "$PROGRAM" design --out templates
 expect_text templates/board.svg '</svg>'
 expect_text out '12  324.00  343.00'
 
+# A design that's redirected to standard input is read, and isn't replaced either.
+cp design nut.svg
+expect_exit 0 "$PROGRAM" - --out templates < nut.svg
+expect_text out '12  324.00  343.00'
+expect_exit 2 "$PROGRAM" - --out . < nut.svg
+expect_text err 'nut.svg would replace the design'
+cmp design nut.svg
+
 expect_exit 2 "$PROGRAM" missing
 expect_text err 'no such file or folder'
 
