@@ -16,6 +16,12 @@ test "split frets have their own pen, and every wire is listed" {
   expect svg.contains(" 1: 27.0<") and svg.contains(">12: 18.9 + 8.5<")
 }
 
+test "each piece of a split fret has its fret's number beside it" {
+  // Each fret has a number at the edge too.
+  svg = drawn(parallel("600", "604", "600"))
+  expect [5, 6, 12].map(number => svg.count(">{number}<")) == [1, 3, 3]
+}
+
 test "fret numbers don't run into each other" {
   svg = drawn(parallel("600", "600", "600").replace("equal 12", "equal 200"))
   expect svg.contains(">5<") and not svg.contains(">6<") and svg.contains(">7<")

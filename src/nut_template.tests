@@ -19,4 +19,5 @@ test "centers are given along the face of a slanted nut" {
   // The nut goes 15 mm along the neck for 20 mm across, so it's 5/4 of its width long.
   svg = draw("Test", neck.lay_out(design.read(parallel("600", "auto", "630", "perpendicular 12"))))
   expect svg.contains("which is 33.75 mm long") and svg.contains("2: 1.000 wide, centered at 16.88")
+  expect svg.contains("Each gap is 9.000 mm")
 }

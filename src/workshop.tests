@@ -139,7 +139,7 @@ test "the nut has a notch under each string, with equal gaps between the margins
   made: Instrument,
 ) {
   printed = print(made)
-  (nuts, corners) = (printed.nuts(), printed.corners())
+  (nuts, saddles, corners) = (printed.nuts(), printed.saddles(), printed.corners())
   expect paths(printed.nut, ["outline"])[0][..2] == [corners[0], corners[3]]
   expect (corners[3].y - corners[0].y).is_near(made.nut_width(), 2e-4)
 
@@ -152,6 +152,15 @@ test "the nut has a notch under each string, with equal gaps between the margins
   for i, notch in notches {
     expect notch[0].y.is_near(y, 2e-4) and notch[1].y.is_near(y + made.thickness(i), 2e-4)
     expect middle(notch[0], notch[1]).distance_to(nuts[i]) < 2e-4
+
+    [_, length, thickness, center] = printed.rows("Strings")[i] else panic("a string has a row")
+    expect number(length) == made.length(i) and number(thickness) == made.thickness(i)
+    expect number(center).is_near(nuts[i].y - corners[0].y, 7e-4)
+    expect printed.nut.contains(">{i + 1}: {thickness} wide")
+
+    // The notch is in line with its string.
+    back = middle(notch[2], notch[3])
+    expect back.y.is_near(y_on(nuts[i], saddles[i], back.x), 2e-4)
     y += made.thickness(i) + gap
   }
 }
@@ -180,6 +189,34 @@ test "the board's template lists the report's wires, and both add them up" (made
   total = rows.sum(row => number(row[1])).to_fixed(1)
   expect printed.board.contains(" {total} mm in all")
   expect printed.report.contains("Fret wire    {total} mm")
+}
+
+// The numbers on one line of the report's summary.
+fn Printout.summary(self, heading: Str) -> List<F64> {
+  line = @report.lines().first_where(text => text.starts_with(heading))
+    else panic("the summary has that line")
+  line.words().filter_map(word => word.trim_suffix("°,").to_float())
+}
+
+// It's positive if the last string's end is nearer to the bridge.
+fn slant_degrees(first: Point, last: Point) -> F64 {
+  (last.x - first.x).atan2(last.y - first.y).to_degrees()
+}
+
+test "the report's slants and its summary are those of the drawings" (made: Instrument) {
+  printed = print(made)
+  (nuts, saddles, rows) = (printed.nuts(), printed.saddles(), printed.rows("Each wire"))
+  for at, slot in printed.slots() {
+    expect number(rows[at][2].trim_suffix("°")).is_near(slant_degrees(slot[0], slot[1]), 0.052)
+  }
+
+  last = nuts.size - 1
+  expect printed.summary("Nut")[0].is_near(slant_degrees(nuts[0], nuts[last]), 0.052)
+  expect printed.summary("Bridge")[0].is_near(slant_degrees(saddles[0], saddles[last]), 0.052)
+  expect printed.summary("Bridge")[1].is_near(saddles[last].y - saddles[0].y, 0.0052)
+
+  errors = rows.flat_map(row => row[3..].map(word => number(word).abs()))
+  expect printed.summary("Worst error")[0] == errors.max()
 }
 
 test "each template is full size, and no line runs off its page" (made: Instrument) {

@@ -31,6 +31,11 @@ expect_exit 2 "$PROGRAM" - --out . < nut.svg
 expect_text err 'nut.svg would replace the design'
 cmp design nut.svg
 
+if [ -w /dev/full ]; then
+  expect_exit 3 sh -c '"$PROGRAM" design > /dev/full'
+  expect_text err 'the report is incomplete'
+fi
+
 expect_exit 2 "$PROGRAM" missing
 expect_text err 'no such file or folder'
 
