@@ -72,10 +72,30 @@ test "a board that would reach a saddle is refused" {
   expect board_of(text) fails BoardError.reaches_saddle
 }
 
+test "the board may end just over 1 mm from the saddles" {
+  expect board_of(parallel("600", "600", "600", "overhang 298.99")) succeeds
+  expect board_of(parallel("600", "600", "600", "overhang 299.01")) fails BoardError.reaches_saddle
+}
+
 test "frets that are too close for their wire are found" {
   expect board_of(fanned_seven).crowded_frets() == []
 
   // The steps are 600 mm * (1 - 2^(-1/200)) * 2^(-(n-1)/200): 2.005 mm, then 1.998 at the 12th.
   dense = parallel("600", "600", "600").replace("equal 12", "equal 200")
   expect board_of(dense).crowded_frets() == [12]
+}
+
+test "frets that are too close at just one edge of a fan are found" {
+  // At the short edge, the fan is that of a 589.5 mm string: 2.004 mm, then 1.998 at the 7th.
+  (first, last) = each(("600", "660"), ("660", "600"))
+  dense = parallel(first, "auto", last).replace("equal 12", "equal 200")
+  expect board_of(dense).crowded_frets() == [7, 8, 9, 10, 11, 12]
+}
+
+test "a piece that's too close to the nut or to another piece is found" {
+  // The 3 cent step comes first on two of the strings, and third on the odd one.
+  odd = each(0..3)
+  strings = List.filled_by(3, i => "string 600 1 open {if i == odd { 1 } else { 0 }}\n").join("")
+  rest = "nut-width 27\nheel-width 27\nnotes 3c 200c 400c\nfrets 3\ntolerance 1"
+  expect board_of(strings + rest).crowded_frets() == [1, 3]
 }

@@ -62,6 +62,12 @@ test "the split is where it leaves the least error, and not where the first piec
   expect fret.spans() == "0..3 3..6" and fret.worst_error() == 0
 }
 
+test "a split moves to save as little as 0.001 cent" {
+  // The first two would need a wire that's a hair steeper than 15 degrees.
+  expect fret_for([300, 302.6798], 1).worst_error() == 0.001
+  expect fret_for([300, 302.6798, 301], 1).spans() == "0..1 1..3"
+}
+
 // The model. Evenly spaced parallel strings have a line through all their allowed ranges if each
 // three of them do, and no two need too steep a line.
 fn can_share(ideals: [F64], cents: F64) -> Bool {

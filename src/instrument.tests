@@ -6,7 +6,7 @@ pub table Tuning | setting: Str {
   just_major     | "notes 9/8 5/4 4/3 3/2 5/3 15/8 2"
 }
 
-fn Tuning.frequency(self, degree: Int) -> F64 {
+pub fn Tuning.frequency(self, degree: Int) -> F64 {
   match self {
     :twelve_equal => F64(2).pow(F64(degree) / 12.0)
     :bohlen_pierce => F64(3).pow(F64(degree) / 13.0)

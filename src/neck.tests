@@ -1,3 +1,4 @@
+import ./instrument { Instrument }
 import ./samples { fanned_seven, parallel }
 
 fn neck_of(text: Str) -> Neck { lay_out(design.read(text)) }
@@ -15,6 +16,11 @@ test "the fan turns about the perpendicular fret" {
 test "the fan is square at the fifth, unless the design says where" {
   expect neck_of(parallel("600", "auto", "640")).fan_slant(2.0 / 3.0).is_near(0.0, 1e-9)
   expect neck_of(parallel("600", "auto", "640", "perpendicular 0")).nut.slant == 0.0
+}
+
+test "the perpendicular fret is counted from the root, however the strings are tuned" {
+  text = parallel("600", "auto", "640").replace(" 1\n", " 1 open 1\n") + "perpendicular 1"
+  expect neck_of(text.replace("equal 12", "notes 9/8 2")).fan_slant(8.0 / 9.0).is_near(0.0, 1e-9)
 }
 
 test "an odd length moves its saddle, and leaves the nut straight" {
@@ -37,6 +43,12 @@ test "auto saddles are evenly spaced on a straight bridge" {
     on_bridge = neck.bridge.at(saddles[0].y + (saddles[6].y - saddles[0].y) * F64(i) / 6.0)
     expect saddle.is_at(on_bridge.x, on_bridge.y)
   }
+}
+
+test "strings of any length cross the bridge's line evenly spaced" (made: Instrument) {
+  neck = neck_of(made.design_text())
+  ys = neck.strings.map(string => string.path.meet(neck.bridge).y)
+  for i in 1..ys.size { expect (ys[i] - ys[i - 1]).is_near(ys[1] - ys[0], 1e-9) }
 }
 
 test "a fret may lean as far as the nut or the bridge, or else 15 degrees" {
@@ -65,6 +77,21 @@ test "a neck that can't be strung is refused" {
     fanned_seven.replace("heel-width 66", "heel-width 66in")
   ) fails NeckError.too_splayed
   expect neck_of(fanned_seven.replace("27in", "270in")) fails NeckError.too_fanned
+}
+
+test "a string may splay by just under 1 in 2" {
+  // That's 268.3 mm on a string of 600 mm.
+  text = parallel("600", "600", "600")
+  expect neck_of(text.replace("heel-width 27", "heel-width 295")) succeeds
+  expect neck_of(text.replace("heel-width 27", "heel-width 296")) fails NeckError.too_splayed
+}
+
+test "a fan is refused once its slant times a string's taper reaches a half" {
+  // The first string's taper is 0.1005, and the nut's slant is 4.969, and then 4.994.
+  text =
+    parallel("600", "auto", "798", "perpendicular 12").replace("heel-width 27", "heel-width 87")
+  expect neck_of(text) succeeds
+  expect neck_of(text.replace("798", "799")) fails NeckError.too_fanned
 }
 
 test "strings can't touch beyond the saddle of a short one between them" {

@@ -44,5 +44,6 @@ test "a scale has to rise" {
   expect Scale.of_notes([700.0, 700.0]) fails :not_rising
   expect Scale.of_notes([700.0, 500.0, 1200.0]) fails :not_rising
   expect Scale.equal(0, 1200.0) fails :no_notes
+  expect Scale.equal(12_000, 1200.0) succeeds
   expect Scale.equal(12_001, 1200.0) fails :not_rising
 }

@@ -12,6 +12,7 @@ import ./report
 import ./sheet { Pen }
 
 const default_margin = 3.0
+const default_overhang = 10.0
 
 // All that the maker is given.
 data Printout { board: Text, nut: Text, bridge: Text, report: Text }
@@ -133,6 +134,23 @@ test "a slot ends at the edge of the board, or in the middle of a gap" (made: In
       expect room[0].is_near(room[1], 3e-4)
     }
   }
+}
+
+test "the board ends along the fan, the overhang past the furthest slot" (made: Instrument) {
+  printed = print(made)
+  [_, first, last, _] = printed.corners() else panic("a board has four corners")
+  tips = printed.slots().flat_map(slot => slot)
+  room = tips.map(tip => side(first, last, tip) / (last.y - first.y))
+  expect room.min()?.is_near(default_overhang, 5e-4) == true
+
+  // It's parallel to where the last fret would be if the outer strings were tuned to the root.
+  share = made.tuning.frequency(0) / made.tuning.frequency(made.fret_count())
+  stops = [0, made.string_count() - 1].map(i => {
+    (nut, saddle) = (printed.nuts()[i], printed.saddles()[i])
+    saddle.moved((nut.x - saddle.x) * share, (nut.y - saddle.y) * share)
+  })
+
+  expect slant_degrees(first, last).is_near(slant_degrees(stops[0], stops[1]), 0.002)
 }
 
 test "the nut has a notch under each string, with equal gaps between the margins" (
