@@ -78,4 +78,8 @@ test "the tolerance can't reach halfway to the next note" {
   expect complaint(least + "tolerance 49.999") == "accepted"
   expect complaint(least + "tolerance 50")
     == "tolerance has to be under 50.000 cents, half the smallest step"
+  expect complaint(least.replace("equal 12", "notes 60.4c 70.4c 2") + "tolerance 5")
+    == "tolerance has to be under 5.000 cents, half the smallest step"
+  expect complaint(least.replace("equal 12", "notes 1100c 1100.1c") + "tolerance 0.049")
+    == "accepted"
 }

@@ -48,7 +48,10 @@ pub fn Scale.equal(steps: Int, period: F64) -> Scale {
 pub fn Scale.smallest_step(self) -> F64 {
   var smallest = @notes[0]
   for i in 1..@notes.size { smallest = min(smallest, @notes[i] - @notes[i - 1]) }
-  smallest
+
+  // Round to the nine decimals that a note may have, so that float error can't decide a tie with a
+  // limit.
+  (smallest * 1e9).round() / 1e9
 }
 
 // The pitch of a degree above the root, which is degree 0.

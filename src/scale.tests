@@ -47,3 +47,9 @@ test "a scale has to rise" {
   expect Scale.equal(12_000, 1200.0) succeeds
   expect Scale.equal(12_001, 1200.0) fails :not_rising
 }
+
+test "notes may be exactly 0.1 cent apart, wherever they are" (cents: u16) {
+  whole = Int(cents) + 1
+  expect Scale.of_notes([note("{whole}c"), note("{whole}.1c")]) succeeds
+  expect Scale.of_notes([note("{whole}c"), note("{whole}.099999999c")]) fails :not_rising
+}
