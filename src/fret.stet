@@ -82,13 +82,8 @@ fn fewest_pieces(neck: Neck, row: [Target], tolerance: Tolerance) -> Fret {
 
   var stops = List<Stop>(), pieces = List<Piece>()
   while stops.size < row.size {
-    invariant every i in 0..row.size {
-      wires_under(pieces, i) == if i < stops.size { 1 } else { 0 }
-    }
-
-    invariant one_wire_each(pieces, stops.size)
-    invariant on_their_wires(stops, pieces, row)
-    invariant if pieces.size > 0 { pieces[pieces.size - 1].end == stops.size }
+    // The pieces so far make a whole fret for the strings so far.
+    invariant one_wire_each(pieces, stops.size) and on_their_wires(stops, pieces, row)
 
     first = stops.size
     run = longest_run(neck, row[first..], tolerance)

@@ -43,7 +43,6 @@ pub fn notches(width: Length, margin: Length, thicknesses: [Length]) -> List<Not
   var placed = List<Notch>(), start: Mm = margin
   for at, thickness in thicknesses {
     invariant placed.size == at and start == margin + thicknesses[..at].sum() + gap * at
-    invariant margin <= start
     invariant every notch in placed { margin <= notch.start and notch.end + gap <= start }
     invariant if at > 0 {
       placed[0].start == margin and placed[at - 1].end + gap == start
