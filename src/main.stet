@@ -24,10 +24,6 @@ Options is cli.Cli { design as "DESIGN", out as "-o --out FOLDER" }
 type Failure { exit_code: u8, message: Text }
 
 fn run(options: Options) {
-  // A refused design writes nothing.
-  claim before save(_, _, _) { board.build returned _ }
-  claim never uses files except [files.read, save]
-
   source = read_source(options.design)
   plan = design.read(source.text)
   built = board.build(plan)
@@ -90,6 +86,10 @@ fn complain(exit_code: u8, message: Str) -> u8 {
 }
 
 fn main() -> u8 {
+  // A refused design writes nothing.
+  claim before save(_, _, _) { board.build returned _ }
+  claim never uses files except [files.read, save]
+
   options = cli.read<Options>("fretboard") catch e { return cli.report(e) }
   run(options) catch e {
     return match e {
