@@ -4,6 +4,7 @@
 - **Where are the neck's widths measured?** I took them to be at the nut and at the last fret, square across the neck. The spread of the strings at the bridge follows from them.
 - **What gives way when the string lengths don't make an even fan?** I kept the nut straight, since it's one piece of bone, and let each saddle go where its string's length puts it.
 - **How steep may a fret be?** Any two points have a line through them, so with no limit a split fret would be a zigzag that can't be played. I let no wire that's shared by two strings lean further than the nut or the bridge does, or 15° if both are squarer. So a fret is also split if only a steeper line would be in tune.
+- **How are the gaps measured on a slanted nut?** I made the gaps between the notches equal, with each notch as wide as its string, square across the neck. A string that splays covers a little more of a slanted nut than that, which is under 0.01 mm on the example guitars. A design is refused if that uses up a gap or a margin.
 
 ## Rules that must always hold
 1. No fret, whole or split, puts a string further out of tune than I allowed.
@@ -23,7 +24,8 @@
 - `perpendicular` counts frets from the scale's root, whatever the strings are tuned to.
 - A piece of a split fret ends in the middle of the gap between two strings, measured square across the neck. A piece under just one string follows the fan.
 - Wire lengths are flat slot lengths, rounded up to 0.1 mm, with nothing added for a radius or for trimming.
+- The end of the board follows the fan, `overhang` past the furthest tip of any slot.
 - A slant is positive if the last string's end is nearer to the bridge.
 - A fret that comes within 2 mm of the one before, or of the nut, gets a warning in the report, and is still drawn.
 - A design is refused if any two strings would touch, if one would hang over the edge of the board, if the board would end within 1 mm of a saddle, if a string would splay by 1 in 2 or more, or if the fan is so steep that frets would nearly run along the strings.
-- `--out` makes its folder and replaces the three templates one at a time, but never the design itself. A refused design writes nothing.
+- `--out` makes its folder and replaces the three templates one at a time, but never the design's own file, whether that's named or redirected to standard input. A refused design writes nothing.

@@ -46,12 +46,20 @@ Lengths are in millimeters, or in inches with `in`. Widths are measured square a
 ## What's proved, and what's tested
 
 Proved, for every board that's built:
-- Each string has exactly one position at each fret that was asked for, and belongs to exactly one piece of that fret.
-- Each position's pitch error, as the program works it out, is within the tolerance.
-- Each notch is as wide as its string, and the gaps between them are equal and above zero.
-- Rounding a slot's length to a wire length never shortens it, and adds under 0.1 mm.
+- The strings have the thicknesses, tunings and lengths of the design, as it was read.
+- Each string has exactly one position at each fret that was asked for, and belongs to exactly one piece of that fret. The pieces are in order, and none is empty or goes past the last string.
+- Each notch is as wide as its string and inside the margins, and the gaps between the notches are equal and above zero.
+- Given a slot's length to the nanometer, rounding it to a wire length never shortens it, and adds under 0.1 mm.
+
+It's also proved that no file is written unless the board was built.
+
+Checked on every run, and proved to hold for every board that comes out:
+- Each position is where the line of its piece crosses its string, to the nanometer, and its pitch error is within the tolerance. A line that several strings would share is dropped if it's out of tune. If a line under one string ever missed its point, the program would stop before it wrote anything.
+
+The proofs stop at floating point. They take the program's word for a note's ideal point, for where a line crosses a string, and for an error in cents. They don't cover turning a line into a slot or a drawing, or say that any design is accepted.
 
 Only tested:
-- Working out the ideal points and the errors in cents, and all of the floating-point geometry, including the slots' lengths. One test measures the SVGs of generated instruments, and compares the pitches that they'd play with the scale and with the report.
-- That a fret is split only when it has to be, into the fewest pieces. This is compared with trying every split.
-- Reading the design, the report, the drawings, and that odd input doesn't crash it.
+- All of that geometry, the drawings and the report. src/workshop.tests measures the SVGs of generated fanned, tapered instruments, all of which have to be accepted. It compares the pitches that they'd play with the scale and the report, and checks the wires, the ends of the slots, the notches, the saddles, the margins at the last fret and the size of the page.
+- That a fret is split only when it has to be, into the fewest pieces with the least error, and that no wire is too steep. This is compared with trying every split, on parallel strings and on those instruments (src/splits.tests).
+- That no string touches another or hangs off the board. Each design is checked for that, and refused if one would. The check is tested on a range of cramped necks.
+- Reading the design, the warning about crowded frets, that a template never replaces the design, and that odd input doesn't crash it.
