@@ -92,6 +92,21 @@ test "frets that are too close at just one edge of a fan are found" {
   expect board_of(dense).crowded_frets() == [7, 8, 9, 10, 11, 12]
 }
 
+test "slanted frets are too close sooner than their spacing along the neck shows" {
+  // Frets 99 and 100 lean 40 degrees. They're 2.4 mm apart along the edge, but 1.8 mm side to side.
+  crowded = board_of("""
+    string 25in 0.3
+    string 27.5in 1.35
+    nut-width 43
+    heel-width 56
+    equal 72
+    frets 130
+    perpendicular 0
+    """)
+    .crowded_frets()
+  expect crowded.has(100) and not crowded.has(90)
+}
+
 test "a piece that's too close to the nut or to another piece is found" {
   // The 3 cent step comes first on two of the strings, and third on the odd one.
   odd = each(0..3)
