@@ -46,18 +46,35 @@ pub fn Instrument.length(self, i: Int) -> F64 {
   F64(640 + (@fan - 4) * i) + F64(@strings[i].bend) / 2.0
 }
 
-pub fn Instrument.design_text(self) -> Text {
+fn Instrument.string_lines(self) -> Text {
   var text = ""
   for i, string in @strings[..@string_count()] {
     text.add("string {@length(i)} {@thickness(i)} open {string.open}\n")
   }
 
-  text + """
+  text
+}
+
+pub fn Instrument.design_text(self) -> Text {
+  @string_lines() + """
     nut-width {@nut_width()}
     heel-width {@heel_width()}
     {@tuning.setting}
     frets {@fret_count()}
     perpendicular {@perpendicular}
     tolerance {@tolerance}
+    """
+}
+
+// The same strings, with a scale whose steps are from 2 to 14 cents, or about 0.7 to 5 mm.
+pub fn Instrument.dense_design_text(self, steps: [Small]) -> Text {
+  notes = List.filled_by(steps.size, i => "{steps[..i + 1].sum(step => 2 + step)}c")
+  @string_lines() + """
+    nut-width {@nut_width()}
+    heel-width {@nut_width() + 0.25}
+    notes {notes.join(" ")}
+    frets {@fret_count()}
+    perpendicular {20 * @perpendicular}
+    tolerance {F64(@tolerance) / 20.0}
     """
 }

@@ -4,7 +4,7 @@ import ./board
 import ./board_template
 import ./bridge_template
 import ./design
-import ./instrument { Instrument }
+import ./instrument { Instrument, Small }
 import ./measure { attribute, number, paths }
 import ./nut_template
 import ./plane { Point }
@@ -17,8 +17,10 @@ const default_overhang = 10.0
 // All that the maker is given.
 data Printout { board: Text, nut: Text, bridge: Text, report: Text }
 
-fn print(made: Instrument) -> Printout {
-  plan = design.read(made.design_text())
+fn print(made: Instrument) -> Printout { print_design(made.design_text()) }
+
+fn print_design(text: Str) -> Printout {
+  plan = design.read(text)
   built = board.build(plan)
   Printout {
     board: board_template.draw("", built),
@@ -235,6 +237,55 @@ test "the report's slants and its summary are those of the drawings" (made: Inst
 
   errors = rows.flat_map(row => row[3..].map(word => number(word).abs()))
   expect printed.summary("Worst error")[0] == errors.max()
+}
+
+fn Printout.crowded_frets(self) -> List<Text> {
+  (_, some(rest)) = @report.cut_text("from the fret or nut before: ") else return []
+  rest.cut('\n').0.split_text(", ").map(word => "{word}")
+}
+
+// The least value from 0 to 1 of a function that falls and then rises.
+fn lowest(f: fn(F64) -> F64) -> F64 {
+  var low = 0.0, high = 1.0
+  while high - low > 1e-6 {
+    (left, right) = (0.51 * low + 0.49 * high, 0.49 * low + 0.51 * high)
+    if f(left) < f(right) { high = right } else { low = left }
+  }
+
+  f(low)
+}
+
+fn along(slot: [Point], share: F64) -> Point {
+  slot[0].moved((slot[1].x - slot[0].x) * share, (slot[1].y - slot[0].y) * share)
+}
+
+// Slides a pair of dividers along two slots, to where they're nearest.
+fn room_between(a: [Point], b: [Point]) -> F64 {
+  lowest(on_a => lowest(on_b => along(a, on_a).distance_to(along(b, on_b))))
+}
+
+test "the report warns of just the frets that are drawn within 2 mm of the one before" (
+  made: Instrument,
+  steps: [Small; 3],
+) {
+  printed = print_design(made.dense_design_text(steps))
+  (nuts, saddles, slots) = (printed.nuts(), printed.saddles(), printed.slots())
+  corners = printed.corners()
+
+  var room = List.filled(made.fret_count(), F64.infinity())
+  for i, nut in nuts {
+    var before: List<Point> = [corners[0], corners[3]]
+    for index, slot in slots.filter(cut => sounding_share(nut, saddles[i], cut) is not none) {
+      room[index] = min(room[index], room_between(before, slot))
+      before = slot
+    }
+  }
+
+  // Drawings are rounded, so a fret that's almost exactly at the limit may go either way.
+  warned = printed.crowded_frets()
+  for index, least in room {
+    expect warned.has("{index + 1}") == (least < 2.0) or least.is_near(2.0, 1e-3)
+  }
 }
 
 test "each template is full size, and no line runs off its page" (made: Instrument) {
