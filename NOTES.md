@@ -26,6 +26,6 @@
 - Wire lengths are flat slot lengths, rounded up to 0.1 mm, with nothing added for a radius or for trimming.
 - The end of the board follows the fan, `overhang` past the furthest tip of any slot.
 - A slant is positive if the last string's end is nearer to the bridge.
-- A fret that comes within 2 mm of the one before, or of the nut, gets a warning in the report, and is still drawn.
+- A fret that comes within 2 mm of the one before, or of the nut, gets a warning in the report, and is still drawn. That's the shortest distance between two slots under the same string.
 - A design is refused if any two strings would touch, if one would hang over the edge of the board, if the board would end within 1 mm of a saddle, if a string would splay by 1 in 2 or more, or if the fan is so steep that frets would nearly run along the strings.
 - `--out` makes its folder and replaces the three templates one at a time, but never the design's own file, whether that's named or redirected to standard input. A refused design writes nothing.

@@ -3,7 +3,7 @@ import ./design { Design }
 import ./fit { Target }
 import ./fret { Fret, Piece }
 import ./neck { Neck, String, as_planned, evenly_strung, within_margins }
-import ./plane { Line, Point }
+import ./plane { Line, Point, Segment }
 import ./scale { Scale }
 import ./units { Length, Mm, to_float }
 
@@ -112,10 +112,8 @@ pub fn Board.corners(self) -> [Point; 4] {
 }
 
 // The saw cut for a piece of a fret.
-pub data Slot { start: Point, end: Point }
-
-pub fn slot_for(neck: Neck, piece: Piece) -> Slot {
-  Slot {
+pub fn slot_for(neck: Neck, piece: Piece) -> Segment {
+  Segment {
     start: neck.border(piece.first).meet(piece.line),
     end: neck.border(piece.end).meet(piece.line),
   }
@@ -124,7 +122,9 @@ pub fn slot_for(neck: Neck, piece: Piece) -> Slot {
 // Wire is cut to a tenth of a millimeter.
 pub type WireMm = Decimal(1)
 
-pub fn Slot.wire(self) -> WireMm { wire_for(units.to_mm(@start.distance_to(@end))) }
+pub fn Board.wire(self, piece: Piece) -> WireMm {
+  wire_for(units.to_mm(slot_for(@neck, piece).length()))
+}
 
 fn wire_for(slot: Mm) -> WireMm {
   // The wire is never short, and has under 0.1 mm to spare.
@@ -134,7 +134,7 @@ fn wire_for(slot: Mm) -> WireMm {
 }
 
 pub fn Board.total_wire(self) -> WireMm {
-  @frets.sum(placed => placed.pieces.sum(piece => slot_for(@neck, piece).wire()))
+  @frets.sum(placed => placed.pieces.sum(piece => @wire(piece)))
 }
 
 // Returns the numbers of the frets that come within a wire's width of the one before, or of the
@@ -148,15 +148,15 @@ pub fn Board.crowded_frets(self) -> List<Int> {
   crowded
 }
 
-// Wires are straight across each string's strip, so they're closest at one of its borders.
+// The least distance from a slot of this fret to the one before it under the same string.
 fn Board.room_before(self, index: Int) -> F64 {
+  [first_corner, _, _, last_corner] = @corners()
+  nut = Segment { start: first_corner, end: last_corner }
   var room = F64.infinity()
   for i in 0..@neck.strings.size {
-    line = @frets[index].line_under(i)
-    before = if index == 0 { @neck.nut } else { @frets[index - 1].line_under(i) }
-    for border in [@neck.border(i), @neck.border(i + 1)] {
-      room = min(room, border.distance_to(line) - border.distance_to(before))
-    }
+    slot = slot_for(@neck, @frets[index].piece_under(i))
+    before = if index == 0 { nut } else { slot_for(@neck, @frets[index - 1].piece_under(i)) }
+    room = min(room, slot.distance_to(before))
   }
 
   room

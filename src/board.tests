@@ -34,8 +34,7 @@ test "in just intonation the frets are split, but not the octave" {
 
 test "the pieces of a fret end in the middle of a gap" {
   board = board_of(parallel("600", "640", "600"))
-  slots = board.frets[11].pieces.map(piece => slot_for(board.neck, piece))
-  expect slots.map(slot => slot.wire()) == [8.5, 10.0, 8.5]
+  expect board.frets[11].pieces.map(piece => board.wire(piece)) == [8.5, 10.0, 8.5]
 }
 
 test "each string lies over its own piece, even where the strings nearly meet" {
@@ -60,7 +59,7 @@ test "each string lies over its own piece, even where the strings nearly meet" {
 
 test "a slanted fret takes more wire, rounded up" {
   board = board_of(parallel("600", "auto", "640", "perpendicular 0"))
-  expect slot_for(board.neck, board.frets[11].pieces[0]).wire() == 38.2  // 27 mm at 45 degrees
+  expect board.wire(board.frets[11].pieces[0]) == 38.2  // 27 mm at 45 degrees
 }
 
 test "a board that would reach a saddle is refused" {
@@ -86,10 +85,17 @@ test "frets that are too close for their wire are found" {
 }
 
 test "frets that are too close at just one edge of a fan are found" {
-  // At the short edge, the fan is that of a 589.5 mm string: 2.004 mm, then 1.998 at the 7th.
+  // At the short edge, the fan is that of a 597.9 mm string: 2.005 mm, then 1.998 at the 11th.
+  (first, last) = each(("600", "612"), ("612", "600"))
+  dense = parallel(first, "auto", last, "perpendicular 0").replace("equal 12", "equal 200")
+  expect board_of(dense).crowded_frets() == [11, 12]
+}
+
+test "a fret that's too close to a slanted nut is found" {
+  // The first fret is 2.04 mm from the nut along the short edge, but both lean 45 degrees.
   (first, last) = each(("600", "660"), ("660", "600"))
   dense = parallel(first, "auto", last).replace("equal 12", "equal 200")
-  expect board_of(dense).crowded_frets() == [7, 8, 9, 10, 11, 12]
+  expect board_of(dense).crowded_frets() == [1, 2, 3, 4, 5, 6, 7, 8, 9, 10, 11, 12]
 }
 
 test "slanted frets are too close sooner than their spacing along the neck shows" {

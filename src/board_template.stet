@@ -54,7 +54,7 @@ fn list_wires(edit sheet: Sheet, board: Board) {
   digits = "{board.frets.size}".size
   var entries = List<Text>(), column_width = 0.0
   for index, fret in board.frets {
-    lengths = fret.pieces.map(piece => "{slot_for(board.neck, piece).wire()}").join(" + ")
+    lengths = fret.pieces.map(piece => "{board.wire(piece)}").join(" + ")
     entry = "{index + 1}".pad_start(digits) + ": {lengths}"
     column_width = max(column_width, text_width(entry) + 10.0)
     entries.push(entry)

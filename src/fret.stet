@@ -21,8 +21,8 @@ pub fn Fret.worst_error(self) -> Cents {
   @stops.map(stop => stop.error().abs()).max() else panic("a fret stops at least two strings")
 }
 
-pub fn Fret.line_under(self, string: Int) -> Line {
-  @pieces.first_where(piece => string < piece.end)?.line else panic("each string has a wire")
+pub fn Fret.piece_under(self, string: Int) -> Piece {
+  @pieces.first_where(piece => string < piece.end) else panic("each string has a wire")
 }
 
 // Each note of the row has exactly one stop, which is within the tolerance.

@@ -54,10 +54,49 @@ pub fn Ray.distance_to(self, line: Line) -> F64 {
 
 pub fn Ray.meet(self, line: Line) -> Point { @at(@distance_to(line)) }
 
+// The straight stretch between two different points.
+pub data Segment { start: Point, end: Point }
+
+pub fn Segment.length(self) -> F64 { @start.distance_to(@end) }
+
+// The distance between two segments where they're nearest.
+pub fn Segment.distance_to(self, other: Segment) -> F64 {
+  if @separates_ends_of(other) and other.separates_ends_of(self) { return 0.0 }
+  min(
+    min(@distance_to_point(other.start), @distance_to_point(other.end)),
+    min(other.distance_to_point(@start), other.distance_to_point(@end)),
+  )
+}
+
+fn Segment.separates_ends_of(self, other: Segment) -> Bool {
+  @locate(other.start).y * @locate(other.end).y < 0.0
+}
+
+fn Segment.distance_to_point(self, point: Point) -> F64 {
+  at = @locate(point)
+  at.distance_to(Point { x: at.x.clamp(0.0, @length()), y: 0.0 })
+}
+
+// Where a point is, if x runs along the segment from its start, and y square to it.
+fn Segment.locate(self, point: Point) -> Point {
+  (cos, sin) = ((@end.x - @start.x) / @length(), (@end.y - @start.y) / @length())
+  (x, y) = (point.x - @start.x, point.y - @start.y)
+  Point { x: x * cos + y * sin, y: y * cos - x * sin }
+}
+
 test "a ray meets a slanted line at a point that's on both" {
   ray = Ray.toward(Point { x: 1.0, y: 1.0 }, Point { x: 9.0, y: 7.0 })
   line = Line.between(Point { x: 3.0, y: 0.0 }, Point { x: 7.0, y: 8.0 })
   expect ray.distance_to(line) == 5.0
   expect ray.meet(line) == Point { x: 5.0, y: 4.0 }
   expect ray.distance_to(Line { x: -3.0, slant: 0.0 }) == -5.0
+}
+
+test "segments are nearest where they cross, or else at an end of one" {
+  slanted = Segment { start: Point { x: 0.0, y: 0.0 }, end: Point { x: 8.0, y: 6.0 } }
+  (x, y, distance) = each((4.0, 0.0, 0.0), (4.0, 8.0, 4.0), (11.0, 0.0, 3.0), (11.0, 10.0, 5.0))
+  (near, far) = (Point { x, y }, Point { x, y: 20.0 })
+  square = each(Segment { start: near, end: far }, Segment { start: far, end: near })
+  expect slanted.distance_to(square).is_near(distance, 1e-12)
+  expect square.distance_to(slanted).is_near(distance, 1e-12)
 }

@@ -57,7 +57,7 @@ fn wires(board: Board) -> Text {
   var rows: List<List<Text>> = [with_string_numbers(["fret", "wire", "slant"], board)]
   for index, fret in board.frets {
     for piece in fret.pieces {
-      wire = slot_for(board.neck, piece).wire()
+      wire = board.wire(piece)
       var row: List<Text> = ["{index + 1}", "{wire}", "{fixed(piece.line.degrees(), 1)}°"]
       for i in 0..piece.end {
         row.push(if i < piece.first { "" } else { signed(fret.stops[i].error()) })
