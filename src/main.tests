@@ -96,6 +96,14 @@ test "a template never replaces the design" with scenarios {
   })
 }
 
+test "a template never replaces a design that's piped in" with scenarios {
+  with_tool(() => {
+    write_file("board.svg", fanned_seven)
+    expect run_command("- -o .", input: fanned_seven).exit_code == 2
+    expect read_file("board.svg") == fanned_seven
+  })
+}
+
 test "a refused design leaves the old templates, and a good one replaces them" with scenarios {
   with_tool(() => {
     for name in template_names { write_file(name, "old") }
