@@ -31,6 +31,28 @@ expect_exit 2 "$PROGRAM" - --out . < nut.svg
 expect_text err 'nut.svg would replace the design'
 cmp design nut.svg
 
+# However a design gets to the program, its file is kept and nothing is written beside it.
+for name in board.svg nut.svg bridge.svg; do
+  for route in \
+    '"$PROGRAM" "$1"' \
+    'ln -sf "$1" link; "$PROGRAM" link' \
+    '"$PROGRAM" - < "$1"' \
+    '"$PROGRAM" - <> "$1"' \
+    'exec < "$1"; read -r title; "$PROGRAM" -' \
+    'cat "$1" | "$PROGRAM" -' \
+    'cat "$1" | "$PROGRAM" /dev/stdin' \
+    'sed s/686/700/ "$1" | "$PROGRAM" -'
+  do
+    rm -rf kept
+    mkdir kept
+    { echo 'title Kept'; cat design; } | tee original > "kept/$name"
+    expect_exit 2 sh -c "$route --out kept" sh "kept/$name"
+    expect_text err "$name would replace"
+    cmp original "kept/$name"
+    [ "$(ls -A kept)" = "$name" ]
+  done
+done
+
 if [ -w /dev/full ]; then
   expect_exit 3 sh -c '"$PROGRAM" design > /dev/full'
   expect_text err 'the report is incomplete'
