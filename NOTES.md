@@ -28,4 +28,4 @@
 - A slant is positive if the last string's end is nearer to the bridge.
 - A fret that comes within 2 mm of the one before, or of the nut, gets a warning in the report, and is still drawn. That's the shortest distance between two slots under the same string.
 - A design is refused if any two strings would touch, if one would hang over the edge of the board, if the board would end within 1 mm of a saddle, if a string would splay by 1 in 2 or more, or if the fan is so steep that frets would nearly run along the strings.
-- `--out` makes its folder and replaces the three templates one at a time, but never the design's own file, whether that's named or redirected to standard input. A refused design writes nothing.
+- `--out` makes its folder and replaces the three templates one at a time. It writes nothing if the design is refused, or if a file that it would replace holds a whole design or can't be read.

@@ -24,11 +24,10 @@ Options is cli.Cli { design as "DESIGN", out as "-o --out FOLDER" }
 type Failure { exit_code: u8, message: Text }
 
 fn run(options: Options) {
-  source = read_source(options.design)
-  plan = design.read(source.text)
+  plan = design.read(read_source(options.design))
   built = board.build(plan)
   if options.out is some(folder) {
-    save(folder.path(), templates(plan.title, built), source) catch io.Error(e) {
+    save(folder.path(), templates(plan.title, built)) catch io.Error(e) {
       fail Failure { exit_code: 3, message: "the templates weren't all saved: {e}" }
     }
   }
@@ -40,6 +39,8 @@ fn run(options: Options) {
 
 data Template { name: Text, svg: Text }
 
+fn Template.path_in(self, folder: Path) -> Path { "{folder}/{@name}" }
+
 fn templates(title: Str, built: board.Board) -> List<Template> {
   [
     Template { name: "board.svg", svg: board_template.draw(title, built) },
@@ -48,37 +49,37 @@ fn templates(title: Str, built: board.Board) -> List<Template> {
   ]
 }
 
-fn save(folder: Path, files: [Template], source: Source) {
-  for file in files {
-    if source.is_at("{folder}/{file.name}") {
-      fail Failure { exit_code: 2, message: "{file.name} would replace the design" }
+fn save(folder: Path, files: [Template]) {
+  // No file is replaced without a look at whether it's a design.
+  claim before io.save(path, _, _) { holds_design(path) returned false }
+  claim never uses files except [files.read, io.make_folders, io.save]
+
+  for at, file in files {
+    invariant every k in 0..at { holds_design(files[k].path_in(folder)) returned false }
+
+    if holds_design(file.path_in(folder)) {
+      fail Failure { exit_code: 2, message: "{file.name} would replace a design" }
     }
   }
 
   io.make_folders(folder)
-  for file in files { io.save("{folder}/{file.name}", file.svg) }
+  for file in files { io.save(file.path_in(folder), file.svg) }
 }
 
-// A design's text, and the file that holds it, unless it was piped in.
-data Source { text: Text, file: io.Stat? }
-
-fn Source.is_at(self, path: Path) -> Bool {
-  @file is some(own) and io.stat(path) is some(other) and own.is_same_file(other)
+// This goes by what's in the file, since a pipe doesn't say which file a design came from.
+fn holds_design(path: Path) -> Bool {
+  if io.stat(path)?.kind is not some(:file) { return false }
+  text = io.read(path).utf8_lossy()
+  _ = design.read(text) catch design.Mistake(_) { return false }
+  true
 }
 
-fn read_source(name: cli.FileOrDash) -> Source {
-  (bytes, file) = read_input(name.path()) catch e { fail Failure { exit_code: 2, message: "{e}" } }
-  text = bytes.into_text()
-    else fail Failure { exit_code: 2, message: "the design isn't UTF-8 text" }
-  Source { text, file }
-}
+fn read_source(name: cli.FileOrDash) -> Text {
+  bytes = io.reader_or_stdin(name.path()).read_all() catch e {
+    fail Failure { exit_code: 2, message: "{e}" }
+  }
 
-fn read_input(name: Path?) -> (List<u8>, io.Stat?) {
-  if name is some(path) { return (io.reader(path).read_all(), io.stat(path)) }
-
-  // Standard input may have been redirected from a file.
-  if io.open_stdin() is some(file) { return (file.read_all(), file.stat()) }
-  (io.read_stdin(), none)
+  bytes.into_text() else fail Failure { exit_code: 2, message: "the design isn't UTF-8 text" }
 }
 
 fn complain(exit_code: u8, message: Str) -> u8 {
@@ -87,7 +88,7 @@ fn complain(exit_code: u8, message: Str) -> u8 {
 
 fn main() -> u8 {
   // A refused design writes nothing.
-  claim before save(_, _, _) { board.build returned _ }
+  claim before save(_, _) { board.build returned _ }
   claim never uses files except [files.read, save]
 
   options = cli.read<Options>("fretboard") catch e { return cli.report(e) }

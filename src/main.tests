@@ -90,7 +90,7 @@ test "a template never replaces the design" with scenarios {
   name = each(template_names)
   with_tool(() => {
     write_file(name, fanned_seven)
-    expect run_command("{name} -o .") == refusal(2, "{name} would replace the design")
+    expect run_command("{name} -o .") == refusal(2, "{name} would replace a design")
     expect read_file(name) == fanned_seven
     expect template_names.count(other => read_file(other) is not none) == 1
   })

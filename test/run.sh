@@ -28,7 +28,7 @@ cp design nut.svg
 expect_exit 0 "$PROGRAM" - --out templates < nut.svg
 expect_text out '12  324.00  343.00'
 expect_exit 2 "$PROGRAM" - --out . < nut.svg
-expect_text err 'nut.svg would replace the design'
+expect_text err 'nut.svg would replace a design'
 cmp design nut.svg
 
 # However a design gets to the program, its file is kept and nothing is written beside it.
@@ -47,7 +47,7 @@ for name in board.svg nut.svg bridge.svg; do
     mkdir kept
     { echo 'title Kept'; cat design; } | tee original > "kept/$name"
     expect_exit 2 sh -c "$route --out kept" sh "kept/$name"
-    expect_text err "$name would replace"
+    expect_text err "$name would replace a design"
     cmp original "kept/$name"
     [ "$(ls -A kept)" = "$name" ]
   done
