@@ -2,7 +2,7 @@
 import ./design { Design }
 import ./fit { Target }
 import ./fret { Fret, Piece }
-import ./neck { Neck, String, as_planned, evenly_strung, within_margins }
+import ./neck { Neck, String, as_planned, evenly_strung, margin_to_margin }
 import ./plane { Line, Point, Segment }
 import ./scale { Scale }
 import ./units { Length, Mm, to_float }
@@ -23,7 +23,7 @@ pub table BoardError | message: Str {
 pub fn build(design: Design) -> Board {
   claim if succeeds { as_planned(result.neck.strings, design.strings) }
   claim if succeeds { evenly_strung(result.neck.strings, design.strings) }
-  claim if succeeds { within_margins(result.neck, design) }
+  claim if succeeds { margin_to_margin(result.neck, design) }
   claim if succeeds { result.frets.size == design.frets }
   claim if succeeds {
     every k in 0..result.frets.size { plays_its_notes(result.frets[k], k + 1, result.neck, design) }

@@ -63,17 +63,22 @@ pub spec fn as_planned(strings: [String], plans: [StringPlan]) -> Bool {
   }
 }
 
-// No notch is nearer than the margin to either end of the nut.
-pub spec fn within_margins(neck: Neck, design: Design) -> Bool {
-  neck.nut_width == design.nut_width and every string in neck.strings {
-    design.margin <= string.notch.start and string.notch.end <= design.nut_width - design.margin
-  }
+// The notches run from one margin to the other, short of it by under a nanometer for each gap.
+pub spec fn margin_to_margin(neck: Neck, design: Design) -> Bool {
+  last = neck.strings.size - 1
+  far = design.nut_width - design.margin
+  neck.nut_width == design.nut_width
+    and neck.strings[0].notch.start == design.margin
+    and (far - neck.strings[last].notch.end).units < last
+    and every string in neck.strings {
+      design.margin <= string.notch.start and string.notch.end <= far
+    }
 }
 
 pub fn lay_out(design: Design) -> Neck {
   claim if succeeds { as_planned(result.strings, design.strings) }
   claim if succeeds { evenly_strung(result.strings, design.strings) }
-  claim if succeeds { within_margins(result, design) }
+  claim if succeeds { margin_to_margin(result, design) }
 
   notches = nut.notches(design.nut_width, design.margin, design.strings.map(plan => plan.thickness))
     else fail NeckError.nut_too_narrow
