@@ -20,6 +20,13 @@ pub fn paths(svg: Str, pens: [Str]) -> List<List<Point>> {
   found
 }
 
+// The y of the baseline of the first label that has just this text.
+pub fn label_y(svg: Str, text: Str) -> F64 {
+  element =
+    svg.split('<').first_where(part => part.ends_with(">{text}")) else panic("the label is there")
+  number(attribute(element, "y"))
+}
+
 fn point(word: Str) -> Point? {
   (x, some(y)) = word.cut(',') else return none
   Point { x: number(x), y: number(y) }

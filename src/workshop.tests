@@ -5,7 +5,7 @@ import ./board_template
 import ./bridge_template
 import ./design
 import ./instrument { Instrument, Small }
-import ./measure { attribute, number, paths }
+import ./measure { attribute, label_y, number, paths }
 import ./nut_template
 import ./plane { Point }
 import ./report
@@ -198,6 +198,27 @@ test "the bridge's template lines up with the board, and has a cross at each sad
   }
 }
 
+test "each template labels each string beside it, with the sizes that are drawn" (
+  made: Instrument,
+) {
+  printed = print(made)
+  (nuts, saddles, corner) = (printed.nuts(), printed.saddles(), printed.corners()[0])
+  stubs = paths(printed.nut, ["string"])
+  for i, nut in nuts {
+    notch = "{i + 1}: {made.thickness(i).to_fixed(3)} wide, centered at "
+    (_, some(rest)) = printed.nut.cut_text(notch) else panic("each notch has a label")
+    center = rest.cut('<').0
+    expect number(center).is_near(corner.distance_to(nut), 0.0052)
+
+    // A baseline is just below the middle of its text.
+    expect 0.0 < label_y(printed.board, "{i + 1}") - nut.y < 1.5
+    expect 0.0 < label_y(printed.nut, notch + center) - stubs[i][1].y < 1.5
+    expect 0.0
+      < label_y(printed.bridge, "{i + 1}: {made.length(i).to_fixed(2)} mm") - saddles[i].y
+      < 1.5
+  }
+}
+
 test "the board's template lists the report's wires, and both add them up" (made: Instrument) {
   printed = print(made)
   rows = printed.rows("Each wire")
@@ -237,6 +258,9 @@ test "the report's slants and its summary are those of the drawings" (made: Inst
 
   errors = rows.flat_map(row => row[3..].map(word => number(word).abs()))
   expect printed.summary("Worst error")[0] == errors.max()
+
+  pieces = List.filled_by(made.fret_count(), k => rows.count(row => row[0] == "{k + 1}"))
+  expect printed.summary("Frets") == [F64(pieces.count(n => n == 1)), F64(pieces.count(n => n > 1))]
 }
 
 fn Printout.crowded_frets(self) -> List<Text> {
