@@ -83,3 +83,8 @@ test "the tolerance can't reach halfway to the next note" {
   expect complaint(least.replace("equal 12", "notes 1100c 1100.1c") + "tolerance 0.049")
     == "accepted"
 }
+
+test "a length with too many decimals is told so" {
+  setting = each("string X 1", "string 600 X", "nut-width X", "margin Xin")
+  expect complaint(setting.replace("X", "65.3846153")).contains("up to six decimals")
+}
