@@ -145,8 +145,9 @@ fn read_note(word: Str) -> F64 {
 }
 
 fn read_length(word: Str) -> Length {
-  units.read_length(word)
-    else fail mistake("'{word}' isn't a length above 0 and up to 100 m, such as 647.7 or 25.5in")
+  units.read_length(word) else fail mistake(
+    "'{word}' isn't a length above 0 and up to 100 m, with up to six decimals, such as 647.7 or 25.5in"
+  )
 }
 
 fn read_count(word: Str) -> u32 {
