@@ -4,7 +4,9 @@
 - **Where are the neck's widths measured?** I took them to be at the nut and at the last fret, square across the neck. The spread of the strings at the bridge follows from them.
 - **What gives way when the string lengths don't make an even fan?** I kept the nut straight, since it's one piece of bone, and let each saddle go where its string's length puts it.
 - **How steep may a fret be?** Any two points have a line through them, so with no limit a split fret would be a zigzag that can't be played. I let no wire that's shared by two strings lean further than the nut or the bridge does, or 15° if both are squarer. So a fret is also split if only a steeper line would be in tune.
-- **How are the gaps measured on a slanted nut?** I made the gaps between the notches equal, with each notch as wide as its string, square across the neck. A string that splays covers a little more of a slanted nut than that, which is under 0.01 mm on the example guitars. A design is refused if that uses up a gap or a margin.
+- **How are the gaps measured on a slanted nut?** I made the gaps between the notches equal, with each notch as wide as its string, square across the neck. A string that splays covers a little more or less of a slanted nut than that. On a 34 to 37 inch bass that's square at the 12th fret, the gaps between the strings themselves differ by 0.06 mm, a notch is drawn up to 0.06 mm off the width on its label, and a margin is up to 0.09 mm off. A design is refused if that uses up a gap or a margin. The alternative is to allow for each string's splay, and then the equal gaps could only be tested.
+- **What should happen when two slots cross?** A piece may lean against the fan, so in a dense scale, such as Partch's 43 notes on a 25 to 27 inch guitar, it can cut through the fret before. Rarely, a first fret's piece runs into the nut. Those are drawn, with the same warning as any crowded fret. The alternatives are to refuse the design, or to keep each piece near the fan's own slant, which takes more pieces.
+- **Should the three templates be replaced together?** Each is saved whole, but a run that's killed or fails partway can leave a new board.svg beside an old nut.svg. The alternative is a journal in the folder, which the next run would use to put that right.
 
 ## Rules that must always hold
 1. No fret, whole or split, puts a string further out of tune than I allowed.

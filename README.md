@@ -14,7 +14,7 @@ Lays out a fretboard for any tuning system and any mix of string lengths. It fit
 
 Print them at 100%, and check the ruler on each. Saddles have no compensation, so leave room to set the intonation.
 
-The exit code is 1 for a design that can't be built, 2 for a wrong command line or a file that can't be read, and 3 if output couldn't be written.
+The exit code is 1 for a design that can't be built, 2 for a wrong command line, a design that can't be read or one that a template would replace, and 3 if output couldn't be written.
 
 ## A design
 
@@ -48,18 +48,18 @@ Lengths are in millimeters, or in inches with `in`. Widths are measured square a
 Proved, for every board that's built:
 - The strings have the thicknesses, tunings and lengths of the design, as it was read.
 - Each string has exactly one position at each fret that was asked for, and belongs to exactly one piece of that fret. The pieces are in order, and none is empty or goes past the last string.
-- Each notch is as wide as its string and inside the margins, and the gaps between the notches are equal and above zero.
+- The notches run from one margin to the other, each is as wide as its string, and the gaps between them are equal and above zero. That's measured square across the neck. On a slanted nut, the strings' own edges are a little off those of the notches (see NOTES.md).
 - Given a slot's length to the nanometer, rounding it to a wire length never shortens it, and adds under 0.1 mm.
 
-It's also proved that no file is written unless the board was built.
+It's also proved that no file is written unless the board was built, and none without first checking that it isn't a design. Recognizing a design is only tested.
 
 Checked on every run, and proved to hold for every board that comes out:
 - Each position is where the line of its piece crosses its string, to the nanometer, and its pitch error is within the tolerance. A line that several strings would share is dropped if it's out of tune. If a line under one string ever missed its point, the program would stop before it wrote anything.
 
-The proofs stop at floating point. They take the program's word for a note's ideal point, for where a line crosses a string, and for an error in cents. They don't cover turning a line into a slot or a drawing, or say that any design is accepted.
+The proofs stop at floating point. They take the program's word for a note's ideal point, for where a line crosses a string, and for an error in cents. They don't cover running a string through its notch, or turning a line into a slot or a drawing, and they don't say that any design is accepted.
 
 Only tested:
-- All of that geometry, the drawings and the report. src/workshop.tests measures the SVGs of generated fanned, tapered instruments, all of which have to be accepted. It compares the pitches that they'd play with the scale and the report, and checks the wires, the ends of the slots, the notches, the saddles, the margins at the last fret and the size of the page.
+- All of that geometry, the drawings and the report. src/workshop.tests measures the SVGs of generated fanned, tapered instruments, all of which have to be accepted. It compares the pitches that they'd play with the scale and the report, and checks the wires, the ends of the slots, the notches, the saddles, the strings' labels, the margins at the last fret, the warning about crowded frets and the size of the page.
 - That a fret is split only when it has to be, into the fewest pieces with the least error, and that no wire is too steep. This is compared with trying every split, on parallel strings and on those instruments (src/splits.tests).
 - That no string touches another or hangs off the board. Each design is checked for that, and refused if one would. The check is tested on a range of cramped necks.
-- Reading the design, the warning about crowded frets, that a template never replaces the design, and that odd input doesn't crash it.
+- Reading the design, and that odd input doesn't crash it.
