@@ -14,7 +14,7 @@ Lays out a fretboard for any tuning system and any mix of string lengths. It fit
 
 Print them at 100%, and check the ruler on each. Saddles have no compensation, so leave room to set the intonation.
 
-The exit code is 1 for a design that can't be built, 2 for a wrong command line, a design that can't be read or one that a template would replace, and 3 if output couldn't be written.
+The exit code is 1 for a design that can't be built, 2 for a wrong command line, a design that can't be read or one that a template would replace, and 3 if output couldn't be written. The templates are replaced one at a time, so after exit code 3 the folder may hold old and new ones, until a run succeeds.
 
 ## A design
 
