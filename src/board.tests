@@ -1,4 +1,4 @@
-import ./samples { fanned_seven, just_guitar, parallel }
+import ./samples { fanned_seven, just_guitar, parallel, partch_guitar, steep_fan }
 
 fn board_of(text: Str) -> Board { build(design.read(text)) }
 
@@ -119,4 +119,30 @@ test "a piece that's too close to the nut or to another piece is found" {
   strings = List.filled_by(3, i => "string 600 1 open {if i == odd { 1 } else { 0 }}\n").join("")
   rest = "nut-width 27\nheel-width 27\nnotes 3c 200c 400c\nfrets 3\ntolerance 1"
   expect board_of(strings + rest).crowded_frets() == [1, 3]
+}
+
+test "Partch's scale takes more pieces, so that none leans into the fret before" {
+  board = board_of(partch_guitar)
+  expect board.crowded_frets() == []
+  expect board.frets.sum(placed => placed.pieces.size) == 189
+  expect board.total_wire() == 2208.3
+}
+
+test "strings don't share a wire that would run into the nut" {
+  board = board_of("""
+    string 350 0.4 open 4
+    string auto 0.6 open 0
+    string 380 1 open 4
+    nut-width 30
+    heel-width 30
+    notes 81/80 33/32 21/20 16/15 9/8 5/4 4/3 3/2 5/3 2
+    frets 2
+    """)
+  expect board.frets[0].pieces.map(piece => board.wire(piece)) == [9.5, 12.6, 10.2]
+  expect board.frets[1].pieces.map(piece => board.wire(piece)) == [9.2, 12.5, 9.8]
+  expect board.crowded_frets() == []
+}
+
+test "a fan that comes to a point on the board is refused" {
+  expect board_of(steep_fan(30.0)) fails BoardError(_)
 }

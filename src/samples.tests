@@ -15,3 +15,32 @@ pub fn parallel(first: Str, middle: Str, last: Str, more: Str = "") -> Text {
     {more}
     """
 }
+
+// Partch's 43 notes, whose steps are from 14 to 39 cents.
+pub const partch_guitar: Str = """
+  title Partch guitar
+  string 640 0.010in open 0
+  string auto 0.013in open 25
+  string auto 0.017in open 12
+  string auto 0.026in open 35
+  string auto 0.036in open 18
+  string 688 0.046in open 0
+  nut-width 43
+  heel-width 56
+  notes 81/80 33/32 21/20 16/15 12/11 11/10 10/9 9/8 8/7 7/6 32/27 6/5 11/9 5/4 14/11 9/7 21/16 4/3 27/20 11/8 7/5 10/7 16/11 40/27 3/2 32/21 14/9 11/7 8/5 18/11 5/3 27/16 12/7 7/4 16/9 9/5 20/11 11/6 15/8 40/21 64/33 160/81 2/1
+  frets 43
+  """
+
+// Two parallel strings, 10 mm apart, whose fan comes to a point 25 mm from the short one's center.
+pub fn steep_fan(margin: F64, first: Int = 500, last: Int = 700) -> Text {
+  """
+    string {first} 1
+    string {last} 1
+    nut-width {(11.0 + 2.0 * margin).to_fixed(6)}
+    heel-width {(11.0 + 2.0 * margin).to_fixed(6)}
+    margin {margin}
+    equal 12
+    frets 3
+
+    """
+}
