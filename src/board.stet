@@ -29,6 +29,8 @@ pub fn build(design: Design) -> Board {
     every k in 0..result.frets.size { plays_its_notes(result.frets[k], k + 1, result.neck, design) }
   }
 
+  claim if succeeds { slots_keep_apart(result.neck, result.frets) }
+
   neck = neck.lay_out(design)
   frets = place_frets(design, neck)
   end = end_line(design, neck, frets)
@@ -48,6 +50,20 @@ spec fn plays_its_notes(placed: Fret, number: Int, neck: Neck, design: Design) -
     and every piece in placed.pieces {
       every i in piece.first..piece.end { fret.is_on(placed.stops[i], piece.line, neck.strings[i]) }
     }
+}
+
+// On both sides of each string's strip of the board, each slot under it is past the nut, and past
+// the slot of the fret before. Slots are straight, so they can't touch between the sides either.
+spec fn slots_keep_apart(neck: Neck, frets: [Fret]) -> Bool {
+  every k in 0..frets.size {
+    every i in 0..neck.strings.size {
+      every side in [neck.border(i), neck.border(i + 1)] {
+        slot = side.position_of(frets[k].piece_under(i).line)
+        side.position_of(neck.nut) < slot
+          and if k > 0 { side.position_of(frets[k - 1].piece_under(i).line) < slot }
+      }
+    }
+  }
 }
 
 fn place_frets(design: Design, neck: Neck) -> List<Fret> {

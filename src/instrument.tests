@@ -1,4 +1,5 @@
-// Fanned, tapered instruments for tests to generate. Every one of them can be built.
+// Fanned, tapered instruments for tests to generate. Every one of them can be built, unless it's
+// given a huge margin.
 
 pub table Tuning | setting: Str {
   twelve_equal   | "equal 12"
@@ -76,5 +77,21 @@ pub fn Instrument.dense_design_text(self, steps: [Small]) -> Text {
     frets {@fret_count()}
     perpendicular {20 * @perpendicular}
     tolerance {F64(@tolerance) / 20.0}
+    """
+}
+
+// The same strings, with steps of 9 to 45 cents and a tolerance of up to 4, so that a wire can be
+// in tune and still be well on its way to the next fret.
+pub fn Instrument.uneven_design_text(self, steps: [Small], margin: F64 = 3.0) -> Text {
+  notes = List.filled_by(steps.size, i => "{steps[..i + 1].sum(step => 9 + 3 * step)}c")
+  nut_width = @nut_width() + 2.0 * (margin - 3.0)
+  @string_lines() + """
+    nut-width {nut_width}
+    heel-width {nut_width + 0.5}
+    margin {margin}
+    notes {notes.join(" ")}
+    frets {@fret_count()}
+    perpendicular {5 * @perpendicular}
+    tolerance {(F64(@tolerance) / 3.0).to_fixed(3)}
     """
 }

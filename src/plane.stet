@@ -54,6 +54,19 @@ pub fn Ray.distance_to(self, line: Line) -> F64 {
 
 pub fn Ray.meet(self, line: Line) -> Point { @at(@distance_to(line)) }
 
+// A place along a ray, in picometers from its start. They're whole numbers, so that float error
+// doesn't decide a tie, and so that rules about their order can be proved.
+pub type Position = Int where -far_off <= it <= far_off
+
+pub const picometers_per_mm = 1e9
+
+// 1,000 km. Lines that cross a ray beyond this have the same position, and so count as meeting.
+const far_off = 1_000_000_000_000_000_000
+
+pub fn Ray.position_of(self, line: Line) -> Position {
+  (@distance_to(line) * picometers_per_mm).round().to_int_clamped(-far_off, far_off)
+}
+
 // The straight stretch between two different points.
 pub data Segment { start: Point, end: Point }
 

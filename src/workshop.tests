@@ -312,6 +312,44 @@ test "the report warns of just the frets that are drawn within 2 mm of the one b
   }
 }
 
+// Both ends of `slot` are on the bridge's side of the line through `other` if `sign` is -1, or on
+// the nut's side if it's 1.
+fn is_beside(slot: [Point], other: [Point], sign: F64) -> Bool {
+  slot.all(tip => sign * side(other[0], other[1], tip) > 0.0)
+}
+
+fn Printout.expect_slots_apart(self) {
+  (saddles, slots, corners) = (@saddles(), @slots(), @corners())
+  expect slots.all(slot => is_beside(slot, [corners[0], corners[3]], -1.0))
+
+  // Two slots that don't touch have one that's wholly to one side of the other.
+  for i, nut in @nuts() {
+    under = slots.filter(slot => sounding_share(nut, saddles[i], slot) is not none)
+    for index, slot in under {
+      for before in under[..index] {
+        expect is_beside(slot, before, -1.0) or is_beside(before, slot, 1.0)
+      }
+    }
+  }
+}
+
+test "no slot touches the nut, or another under the same string" (
+  made: Instrument,
+  steps: [Small; 3],
+) {
+  text = each(made.design_text(), made.dense_design_text(steps), made.uneven_design_text(steps))
+  print_design(text).expect_slots_apart()
+}
+
+test "however wide the margins are, a board isn't drawn with slots that touch" (
+  made: Instrument,
+  steps: [Small; 3],
+) {
+  text = made.uneven_design_text(steps, margin: each(30.0, 300.0, 3000.0))
+  printed = print_design(text) catch board.BoardError(_) { return }
+  printed.expect_slots_apart()
+}
+
 test "each template is full size, and no line runs off its page" (made: Instrument) {
   printed = print(made)
   for svg in [printed.board, printed.nut, printed.bridge] {
