@@ -2,8 +2,9 @@
 import ./design { Design }
 import ./fit { Target }
 import ./fret { Fret, Piece }
+import ./leeway { Leeway }
 import ./neck { Neck, String, as_planned, evenly_strung, margin_to_margin }
-import ./plane { Line, Point, Segment }
+import ./plane { Line, Point, Ray, Segment }
 import ./scale { Scale }
 import ./units { Length, Mm, to_float }
 
@@ -18,6 +19,7 @@ pub data Board { neck: Neck, frets: List<Fret>, end: Line }
 
 pub table BoardError | message: Str {
   reaches_saddle     | "the board would reach a saddle: use fewer frets, less overhang or closer lengths"
+  slots_cross        | "frets would cross each other or the nut, even if split: use less margin or closer lengths"
 }
 
 pub fn build(design: Design) -> Board {
@@ -35,6 +37,9 @@ pub fn build(design: Design) -> Board {
   frets = place_frets(design, neck)
   end = end_line(design, neck, frets)
   if neck.strings.any(string => reaches_saddle(end, string)) { fail BoardError.reaches_saddle }
+
+  // This is last, since any other reason to refuse a design comes first.
+  if own_places_meet(design, neck) { fail BoardError.slots_cross }
   Board { neck, frets, end }
 }
 
@@ -74,27 +79,71 @@ fn place_frets(design: Design, neck: Neck) -> List<Fret> {
 
   var frets = List<Fret>()
   for index in 0..design.frets {
-    row = targets(design.scale, neck.strings, index + 1)
+    row = targets(design, neck, index + 1)
     frets.push(fret.place(neck, row, design.tolerance))
   }
 
   frets
 }
 
-fn targets(scale: Scale, strings: [String], number: u32) -> List<Target> {
+fn targets(design: Design, neck: Neck, number: u32) -> List<Target> {
   claim if succeeds {
-    result.size == strings.size
-      and every i in 0..result.size { result[i].ideal == ideal_length(scale, strings[i], number) }
-      and every i in 0..result.size { identical(result[i].string, strings[i]) }
+    result.size == neck.strings.size
+      and every i in 0..result.size {
+        result[i].ideal == ideal_length(design.scale, neck.strings[i], number)
+      }
+      and every i in 0..result.size { identical(result[i].string, neck.strings[i]) }
   }
 
   var row = List<Target>()
-  for string in strings {
-    ideal = Length.of(ideal_length(scale, string, number)) else fail BoardError.reaches_saddle
-    row.push(Target { string, ideal })
+  for i, string in neck.strings {
+    ideal =
+      Length.of(ideal_length(design.scale, string, number)) else fail BoardError.reaches_saddle
+    row.push(Target { string, ideal, leeway: leeway_at(design, neck, i, number) })
   }
 
   row
+}
+
+fn leeway_at(design: Design, neck: Neck, string: Int, number: u32) -> Leeway {
+  Leeway {
+    sides: neck.sides(string),
+    before: own_place_at(design, neck, string, number - 1),
+    own: own_place_at(design, neck, string, number),
+    after: if number < design.frets {
+      own_place_at(design, neck, string, number + 1)
+    } else {
+      none
+    },
+  }
+}
+
+// Whether a string's own place at some fret meets or crosses the one before it, or the nut.
+fn own_places_meet(design: Design, neck: Neck) -> Bool {
+  for string in 0..neck.strings.size {
+    for side in neck.sides(string) {
+      if not own_places_advance(design, neck, string, side) { return true }
+    }
+  }
+
+  false
+}
+
+fn own_places_advance(design: Design, neck: Neck, string: Int, side: Ray) -> Bool {
+  var before = side.position_of(neck.nut)
+  for index in 0..design.frets {
+    own = side.position_of(own_place_at(design, neck, string, index + 1))
+    if own <= before { return false }
+    before = own
+  }
+
+  true
+}
+
+// Fret 0 is the nut.
+fn own_place_at(design: Design, neck: Neck, string: Int, number: u32) -> Line {
+  if number == 0 { return neck.nut }
+  neck.own_place(neck.strings[string], ideal_length(design.scale, neck.strings[string], number))
 }
 
 // How much of the string has to vibrate for its note at this fret to be in tune.

@@ -143,6 +143,86 @@ test "strings don't share a wire that would run into the nut" {
   expect board.crowded_frets() == []
 }
 
-test "a fan that comes to a point on the board is refused" {
-  expect board_of(steep_fan(30.0)) fails BoardError(_)
+// The middle string's steps are 18 and 10 cents, and the others' are 24 and 18.
+fn close_steps(frets: Int, tolerance: F64) -> Board {
+  board_of("""
+    string 400 0.5
+    string 400 1 open 1
+    string 400 2
+    nut-width 30
+    heel-width 30
+    notes 24c 42c 52c 2
+    frets {frets}
+    tolerance {tolerance}
+    """)
+}
+
+// The errors on the strings of each piece.
+fn Fret.errors(self) -> List<List<units.Cents>> {
+  @pieces.map(piece => @stops[piece.first..piece.end].map(stop => stop.error()))
+}
+
+test "a wire that's held back from the next fret stays whole if it's still in tune" {
+  board = close_steps(2, 4.0)
+  expect board.frets[0].errors() == [[-3.505, 2.495, -3.505]]
+  expect board.frets[1].errors() == [[1.244, 3.475], [0]]
+  expect board.total_wire() == 60.7 and board.crowded_frets() == [2]
+}
+
+test "a wire is split if holding it back would put it out of tune" {
+  board = close_steps(2, 3.2)
+  expect board.frets[0].errors() == [[0], [-0.375, -0.375]]
+  expect board.frets[1].errors() == [[0], [0], [0]]
+  expect board.total_wire() == 60.5 and board.crowded_frets() == [2]
+}
+
+test "nothing holds the last fret back from the bridge" {
+  expect close_steps(1, 3.2).frets[0].errors() == [[-3, 3, -3]]
+}
+
+test "frets that are only close stay straight, and are found to be crowded" {
+  text = parallel("400", "auto", "420").replace("width 27", "width 30")
+  board = board_of(text.replace("equal 12\nfrets 12", "equal 200\nfrets 2"))
+  expect board.frets.all(placed => placed.errors() == [[0, 0, 0]])
+  expect board.total_wire() == 62.5 and board.crowded_frets() == [1, 2]
+}
+
+test "a fan that comes to a point on the board, or just at its edge, is refused" {
+  (first, last) = each((500, 700), (700, 500))
+  expect board_of(steep_fan(each(30.0, 24.5), first, last)) fails BoardError.slots_cross
+  expect board_of(steep_fan(24.499999, first, last)) succeeds
+
+  close = board_of(steep_fan(24.0, first, last))
+  expect close.frets.all(placed => placed.errors() == [[0, 0]])
+  expect close.total_wire() == 817.4 and close.crowded_frets() == [1, 2, 3]
+}
+
+test "a lone fret that would cross the nut is refused" {
+  expect board_of(steep_fan(30.0).replace("frets 3", "frets 1")) fails BoardError.slots_cross
+}
+
+test "frets that would meet between two strings are refused" {
+  // The fan of a 100 mm middle string comes to a point 5 mm from it, which is the side of its
+  // strip.
+  (first, last) = each(("600", "1000"), ("1000", "600"))
+  text = parallel(first, "100.0", last).replace("frets 12", "frets 1")
+  expect board_of(text) fails BoardError.slots_cross
+  expect board_of(text.replace("100.0", "100.01")) succeeds
+}
+
+test "reaching a saddle comes before crossing, as a reason to refuse a design" {
+  expect board_of(steep_fan(30.0) + "overhang 500") fails BoardError.reaches_saddle
+  expect board_of(steep_fan(30.0).replace("frets 3", "frets 999")) fails BoardError.reaches_saddle
+}
+
+test "the steepest fan on the widest board is refused, and doesn't overflow" {
+  expect board_of("""
+    string 50000 0.000001
+    string 100000 0.000001
+    nut-width 98000.000003
+    heel-width 98000.000003
+    margin 49000
+    equal 12
+    frets 1
+    """) fails BoardError.slots_cross
 }

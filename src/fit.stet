@@ -1,4 +1,5 @@
 // Fits a straight line through a row of stopping points, so that its worst pitch error is least.
+import ./leeway { Leeway }
 import ./neck { String }
 import ./plane { Line, Point }
 import ./units { Length, cents_per_octave, to_float }
@@ -7,38 +8,68 @@ import ./units { Length, cents_per_octave, to_float }
 const precision = 1e-6
 
 // A note is in tune when `ideal` of its string vibrates.
-pub data Target { string: String, ideal: Length }
+pub data Target { string: String, ideal: Length, leeway: Leeway }
 
 // Where stopping the string would make the note this many cents sharp.
-pub fn Target.point(self, cents: F64 = 0.0) -> Point {
+fn Target.point(self, cents: F64) -> Point {
   @string.stopped_at(to_float(@ideal) * (-cents / cents_per_octave).exp2())
+}
+
+// A line has to pass on the bridge's side of each point in `flats`, and on the nut's side of each
+// one in `sharps`.
+data Bounds { flats: List<Point> = [], sharps: List<Point> = [] }
+
+// The best of the lines that lean no more than `max_slant`, and keep within each string's leeway.
+// Returns none only if none of those is within `max_error` cents.
+pub fn best_line(row: [Target], max_slant: F64, max_error: F64) -> Line? {
+  require row.size >= 2
+
+  // Most wires don't have to be held back, and the search is several times faster without that.
+  free = try best_within(row, Bounds {}, max_slant, max_error)
+  if row.all(target => target.leeway.allows(free)) { return free }
+  best_within(row, leeway_bounds(row), max_slant, max_error)
+}
+
+fn leeway_bounds(row: [Target]) -> Bounds {
+  var bounds = Bounds {}
+  for target in row {
+    for side in target.leeway.sides {
+      bounds.flats.push(side.at_position(target.leeway.nearest(side)))
+      if target.leeway.furthest(side) is some(limit) { bounds.sharps.push(side.at_position(limit)) }
+    }
+  }
+
+  bounds
 }
 
 // Least squares won't do here: it can leave one string out of tune when another line suits them
 // all.
-pub fn best_line(row: [Target], max_slant: F64) -> Line {
-  require row.size >= 2
-
+fn best_within(row: [Target], bounds: Bounds, max_slant: F64, max_error: F64) -> Line? {
   // Allow more and more error until some line fits, and then bisect.
   var too_tight = 0.0, enough = 1.0
-  while line_within(row, enough, max_slant) is none {
+  while line_within(row, bounds, enough, max_slant) is none {
+    if enough >= max_error { return none }
     too_tight = enough
     enough *= 2.0
   }
 
   while enough - too_tight > precision {
     middle = (too_tight + enough) / 2.0
-    if line_within(row, middle, max_slant) is none { too_tight = middle } else { enough = middle }
+    fits = line_within(row, bounds, middle, max_slant) is not none
+    if fits { enough = middle } else { too_tight = middle }
   }
 
-  line_within(row, enough, max_slant) else panic("a line was found for this error")
+  line_within(row, bounds, enough, max_slant)
 }
 
-// A line has to pass on the bridge's side of each string's flattest allowed point, and on the nut's
-// side of each one's sharpest. So each pair of a flat point and a sharp one limits its slant.
-fn line_within(row: [Target], cents: F64, max_slant: F64) -> Line? {
-  flats = row.map(target => target.point(-cents))
-  sharps = row.map(target => target.point(cents))
+// Each string's flattest and sharpest allowed points bound the line too. Each pair of a flat point
+// and a sharp one limits its slant.
+fn line_within(row: [Target], bounds: Bounds, cents: F64, max_slant: F64) -> Line? {
+  var flats = row.map(target => target.point(-cents))
+  var sharps = row.map(target => target.point(cents))
+  flats.extend(bounds.flats)
+  sharps.extend(bounds.sharps)
+
   var least = -max_slant, most = max_slant
   for flat in flats {
     for sharp in sharps {

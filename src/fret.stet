@@ -1,5 +1,6 @@
 // Decides whether a row of notes gets one straight fret, or a fret that's split into pieces.
-// `fit` only proposes lines. One is accepted here if it keeps all of its strings in tune.
+// `fit` only proposes lines. One is accepted here if it keeps all of its strings in tune, and is
+// within their leeway.
 import ./fit { Target }
 import ./neck { Neck, String }
 import ./plane { Line }
@@ -115,16 +116,15 @@ fn longest_run(neck: Neck, row: [Target], tolerance: Tolerance) -> Run {
   // Most frets are straight, so try that first.
   if row.size >= 2 and straight_run(neck, row, tolerance) is some(whole) { return whole }
 
-  var run = lone_run(neck, row[0])
+  var run = lone_run(row[0])
   for size in 2..row.size { run = straight_run(neck, row[..size], tolerance) else break }
 
   run
 }
 
-// A string with a wire of its own is exactly in tune. The wire follows the fan.
-fn lone_run(neck: Neck, target: Target) -> Run {
-  slant = neck.fan_slant(to_float(target.ideal) / to_float(target.string.length))
-  line = Line.through(target.point(), slant)
+// A string with a wire of its own is exactly in tune.
+fn lone_run(target: Target) -> Run {
+  line = target.leeway.own
 
   // It's the line that gets sawn, so measure it like any other.
   exact = Stop { ideal: target.ideal, actual: target.ideal }
@@ -132,16 +132,17 @@ fn lone_run(neck: Neck, target: Target) -> Run {
   Run { line, stops: [exact] }
 }
 
-// Returns none if even the best line leaves a string out of tune.
+// Returns none if even the best playable line leaves a string out of tune.
 fn straight_run(neck: Neck, row: [Target], tolerance: Tolerance) -> Run? {
   require row.size >= 2
   claim if result is some(run) { in_tune(run.stops, row, tolerance) and on_its_line(run, row) }
 
-  line = fit.best_line(row, neck.max_slant())
+  // Errors are rounded, so a line that's a hair over the tolerance may still do.
+  line = try fit.best_line(row, neck.max_slant(), max_error: to_float(tolerance) + 0.01)
   var stops = List<Stop>()
   for target in row {
     stop = try stop_on(line, target)
-    if stop.error().abs() > tolerance { return none }
+    if stop.error().abs() > tolerance or not target.leeway.allows(line) { return none }
     stops.push(stop)
   }
 

@@ -1,5 +1,5 @@
 import ./design
-import ./samples { parallel }
+import ./samples { only_note, parallel }
 
 // Parallel strings of 600 mm, 10 mm apart, with the nut at x = 0.
 fn square_neck(strings: Int) -> Neck {
@@ -10,7 +10,7 @@ fn square_neck(strings: Int) -> Neck {
 
 fn fret_for(ideals: [Length], tolerance: Tolerance) -> Fret {
   square = square_neck(ideals.size)
-  row = List.filled_by(ideals.size, i => Target { string: square.strings[i], ideal: ideals[i] })
+  row = List.filled_by(ideals.size, i => only_note(square, i, ideals[i]))
   place(square, row, tolerance)
 }
 
@@ -48,10 +48,7 @@ test "on a fanned neck, two strings share a wire that's as steep as the bridge, 
     (320.01, "0..1 1..2"),
   ]
   for (ideal, spans) in cases {
-    row = [
-      Target { string: fanned.strings[0], ideal: 300 },
-      Target { string: fanned.strings[1], ideal },
-    ]
+    row = [only_note(fanned, 0, 300), only_note(fanned, 1, ideal)]
     expect place(fanned, row, 0).spans() == spans
   }
 }

@@ -1,7 +1,7 @@
 // These tests run the real main on a simulated machine.
 import tasks
 import server/scenarios { CommandResult, read_file, run_command, write_file }
-import ./samples { fanned_seven, just_guitar, parallel }
+import ./samples { fanned_seven, just_guitar, parallel, steep_fan }
 
 fn with_tool(scene: fn()) {
   scenarios.run(main, autostart: false, files: [("seven", fanned_seven)], scene)
@@ -63,6 +63,15 @@ test "a design that can't be built exits with 1" with scenarios {
       == refusal(1, "the strings and margins don't fit in nut-width")
     expect run_command("-", input: fanned_seven + "overhang 200")
       == refusal(1, board.BoardError.reaches_saddle.message)
+  })
+}
+
+test "a design whose frets would cross is refused, and nothing is written" with scenarios {
+  message =
+    "frets would cross each other or the nut, even if split: use less margin or closer lengths"
+  with_tool(() => {
+    expect run_command("- --out templates", input: steep_fan(30.0)) == refusal(1, message)
+    expect template_names.all(name => read_file("templates/{name}") is none)
   })
 }
 

@@ -199,6 +199,13 @@ pub fn Neck.fan_slant(self, share: F64) -> F64 {
   ).slant
 }
 
+// The line that a string gets if it has a piece to itself. It follows the fan, and leaves
+// `sounding` of the string to vibrate.
+pub fn Neck.own_place(self, string: String, sounding: Mm) -> Line {
+  slant = @fan_slant(to_float(sounding) / to_float(string.length))
+  Line.through(string.stopped_at(to_float(sounding)), slant)
+}
+
 // String i has the strip of board between borders i and i + 1. The outer borders are the board's
 // edges, and the others run down the middle of the gaps.
 pub fn Neck.border(self, i: Int) -> Ray {
@@ -211,3 +218,6 @@ pub fn Neck.border(self, i: Int) -> Ray {
 
   before.edge(1.0).midway_to(@strings[i].edge(-1.0))
 }
+
+// The two sides of string i's strip.
+pub fn Neck.sides(self, i: Int) -> [Ray; 2] { [@border(i), @border(i + 1)] }

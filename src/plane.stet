@@ -58,7 +58,7 @@ pub fn Ray.meet(self, line: Line) -> Point { @at(@distance_to(line)) }
 // doesn't decide a tie, and so that rules about their order can be proved.
 pub type Position = Int where -far_off <= it <= far_off
 
-pub const picometers_per_mm = 1e9
+const picometers_per_mm = 1e9
 
 // 1,000 km. Lines that cross a ray beyond this have the same position, and so count as meeting.
 const far_off = 1_000_000_000_000_000_000
@@ -66,6 +66,8 @@ const far_off = 1_000_000_000_000_000_000
 pub fn Ray.position_of(self, line: Line) -> Position {
   (@distance_to(line) * picometers_per_mm).round().to_int_clamped(-far_off, far_off)
 }
+
+pub fn Ray.at_position(self, position: Position) -> Point { @at(F64(position) / picometers_per_mm) }
 
 // The straight stretch between two different points.
 pub data Segment { start: Point, end: Point }

@@ -1,4 +1,9 @@
-// Designs that several modules' tests share.
+// Designs and notes that several modules' tests share.
+import ./fit { Target }
+import ./leeway { Leeway }
+import ./neck { Neck }
+import ./units { Length }
+
 pub const fanned_seven: Str = embed "../examples/fanned-seven.txt"
 pub const just_guitar: Str = embed "../examples/just-guitar.txt"
 
@@ -43,4 +48,12 @@ pub fn steep_fan(margin: F64, first: Int = 500, last: Int = 700) -> Text {
     frets 3
 
     """
+}
+
+// A note on string i that has no other fret beside it.
+pub fn only_note(neck: Neck, i: Int, ideal: Length) -> Target {
+  string = neck.strings[i]
+  sides = neck.sides(i)
+  own = neck.own_place(string, ideal)
+  Target { string, ideal, leeway: Leeway { sides, before: neck.nut, own, after: none } }
 }

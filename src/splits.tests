@@ -1,15 +1,22 @@
 // Compares the frets of fanned, tapered necks with trying every way to split them. The model takes
-// only the strings' ends and their ideal lengths from the program.
-import ./board
+// only the strings' ends, their ideal lengths and the sides of their strips from the program.
+import ./board { Board }
 import ./design
 import ./fret { Fret }
-import ./instrument { Instrument }
-import ./plane { Point }
-import ./samples { fanned_seven, just_guitar }
+import ./instrument { Instrument, Small }
+import ./plane { Point, Ray }
+import ./samples { fanned_seven, just_guitar, partch_guitar }
 import ./units { to_float }
 
-// A string, which is in tune when this share of it vibrates.
-data Note { nut: Point, saddle: Point, share: F64 }
+// A string, which is in tune when this share of it vibrates. A wire that it shares can't pass on
+// the nut's side of a point in `nearest`, or on the bridge's side of one in `furthest`.
+data Note {
+  nut: Point,
+  saddle: Point,
+  share: F64,
+  nearest: List<Point> = [],
+  furthest: List<Point> = [],
+}
 
 fn Note.point_at(self, share: F64) -> Point {
   @saddle.moved((@nut.x - @saddle.x) * share, (@nut.y - @saddle.y) * share)
@@ -21,10 +28,31 @@ fn Note.share_over(self, point: Point, slant: F64) -> F64 {
     / (@saddle.x - @nut.x - slant * (@saddle.y - @nut.y))
 }
 
+fn Note.may_stray_to(self, point: Point, slant: F64) -> Bool {
+  @nearest.all(limit => past(limit, point, slant) <= 2e-9)
+    and @furthest.all(limit => past(limit, point, slant) >= -2e-9)
+}
+
+// How far `other` is toward the bridge from a wire with this slant through `point`.
+fn past(other: Point, point: Point, slant: F64) -> F64 {
+  other.x - point.x - slant * (other.y - point.y)
+}
+
 fn slant_between(a: Point, b: Point) -> F64 { (b.x - a.x) / (b.y - a.y) }
 
 fn fan_slant(notes: [Note], share: F64) -> F64 {
   slant_between(notes[0].point_at(share), notes[notes.size - 1].point_at(share))
+}
+
+// The end, on this side of its strip, of the slot that string i would have to itself.
+fn own_tip(notes: [Note], i: Int, side: Ray) -> Point {
+  slant = fan_slant(notes, notes[i].share)
+  run = past(notes[i].point_at(notes[i].share), side.start, slant) / (1.0 - slant * side.taper)
+  side.start.moved(run, run * side.taper)
+}
+
+fn quarter_way(from: Point, to: Point) -> Point {
+  Point { x: 0.75 * from.x + 0.25 * to.x, y: 0.75 * from.y + 0.25 * to.y }
 }
 
 const slant_of_15_degrees = 0.267949192431123
@@ -33,17 +61,20 @@ fn steepest_playable(notes: [Note]) -> F64 {
   max(slant_of_15_degrees, max(fan_slant(notes, 1.0).abs(), fan_slant(notes, 0.0).abs()))
 }
 
-// A wire that suits the notes can be slid until it's at the end of one's allowed range, and then
-// turned until it's at the end of another's or as steep as it may be. So try all of those.
+// A wire that suits the notes can be slid until it's at the end of an allowed range, and then
+// turned until it's at the end of another or as steep as it may be. So try all of those.
 fn can_share(notes: [Note], cents: F64, steepest: F64) -> Bool {
   ratio = F64(2).pow(cents / 1200.0)
-  ends =
-    notes.flat_map(note => [note.point_at(note.share / ratio), note.point_at(note.share * ratio)])
+  ends = notes.flat_map(note => [
+    note.point_at(note.share / ratio),
+    note.point_at(note.share * ratio),
+  ]) + notes.flat_map(note => note.nearest + note.furthest)
   for pivot in ends {
     others = ends.filter(end => end.y > pivot.y)
     for slant in others.map(end => slant_between(pivot, end)) + [-steepest, steepest] {
       suits = slant.abs() <= steepest and notes.all(note => {
         note.share / ratio - 1e-12 <= note.share_over(pivot, slant) <= note.share * ratio + 1e-12
+          and note.may_stray_to(pivot, slant)
       })
 
       if suits { return true }
@@ -97,16 +128,36 @@ fn expect_best_lines(placed: Fret, notes: [Note]) {
   }
 }
 
+// Fret 0 is the nut.
+fn notes_at(built: Board, number: Int) -> List<Note> {
+  List.filled_by(built.neck.strings.size, i => {
+    string = built.neck.strings[i]
+    ideal = if number == 0 { string.length } else { built.frets[number - 1].stops[i].ideal }
+    share = to_float(ideal) / to_float(string.length)
+    Note { nut: string.path.start, saddle: string.saddle(), share }
+  })
+}
+
+fn limited_notes_at(built: Board, number: Int) -> List<Note> {
+  var notes = notes_at(built, number)
+  for i in 0..notes.size {
+    for side in [built.neck.border(i), built.neck.border(i + 1)] {
+      own = own_tip(notes, i, side)
+      notes[i].nearest.push(quarter_way(own, own_tip(notes_at(built, number - 1), i, side)))
+      if number < built.frets.size {
+        notes[i].furthest.push(quarter_way(own, own_tip(notes_at(built, number + 1), i, side)))
+      }
+    }
+  }
+
+  notes
+}
+
 fn expect_best_frets(text: Str) {
   plan = design.read(text)
   built = board.build(plan)
-  for placed in built.frets {
-    notes = List.filled_by(placed.stops.size, i => {
-      string = built.neck.strings[i]
-      share = to_float(placed.stops[i].ideal) / to_float(string.length)
-      Note { nut: string.path.start, saddle: string.saddle(), share }
-    })
-
+  for index, placed in built.frets {
+    notes = limited_notes_at(built, index + 1)
     expect_best_split(placed, notes, to_float(plan.tolerance))
     expect_best_lines(placed, notes)
   }
@@ -127,4 +178,15 @@ test "no playable split of any fret has fewer pieces, or as many and less error"
   made: Instrument,
 ) {
   expect_best_frets(made.design_text())
+}
+
+test "no playable split of a fret in Partch's scale has fewer pieces, or as many and less error" {
+  expect_best_frets(partch_guitar + "\ntolerance {each(0, 2, 7)}")
+}
+
+test "nor has one where the frets are close enough to hold each other's wires back" (
+  made: Instrument,
+  steps: [Small; 3],
+) {
+  expect_best_frets(each(made.dense_design_text(steps), made.uneven_design_text(steps)))
 }
