@@ -2,9 +2,9 @@
 import ./design { Design }
 import ./fit { Target }
 import ./fret { Fret, Piece }
-import ./leeway { Leeway }
+import ./leeway { Strip }
 import ./neck { Neck, String, as_planned, evenly_strung, margin_to_margin }
-import ./plane { Line, Point, Ray, Segment }
+import ./plane { Line, Point, Segment }
 import ./scale { Scale }
 import ./units { Length, Mm, to_float }
 
@@ -34,12 +34,13 @@ pub fn build(design: Design) -> Board {
   claim if succeeds { slots_keep_apart(result.neck, result.frets) }
 
   neck = neck.lay_out(design)
-  frets = place_frets(design, neck)
+  strips = List.filled_by(neck.strings.size, i => strip_for(design, neck, i))
+  frets = place_frets(design, neck, strips)
   end = end_line(design, neck, frets)
   if neck.strings.any(string => reaches_saddle(end, string)) { fail BoardError.reaches_saddle }
 
   // This is last, since any other reason to refuse a design comes first.
-  if own_places_meet(design, neck) { fail BoardError.slots_cross }
+  if strips.any(strip => strip.places_meet()) { fail BoardError.slots_cross }
   Board { neck, frets, end }
 }
 
@@ -71,7 +72,7 @@ spec fn slots_keep_apart(neck: Neck, frets: [Fret]) -> Bool {
   }
 }
 
-fn place_frets(design: Design, neck: Neck) -> List<Fret> {
+fn place_frets(design: Design, neck: Neck, strips: [Strip]) -> List<Fret> {
   claim if succeeds { result.size == design.frets }
   claim if succeeds {
     every k in 0..result.size { plays_its_notes(result[k], k + 1, neck, design) }
@@ -79,71 +80,41 @@ fn place_frets(design: Design, neck: Neck) -> List<Fret> {
 
   var frets = List<Fret>()
   for index in 0..design.frets {
-    row = targets(design, neck, index + 1)
+    row = targets(design.scale, neck.strings, strips, index + 1)
     frets.push(fret.place(neck, row, design.tolerance))
   }
 
   frets
 }
 
-fn targets(design: Design, neck: Neck, number: u32) -> List<Target> {
+fn targets(scale: Scale, strings: [String], strips: [Strip], number: u32) -> List<Target> {
   claim if succeeds {
-    result.size == neck.strings.size
-      and every i in 0..result.size {
-        result[i].ideal == ideal_length(design.scale, neck.strings[i], number)
-      }
-      and every i in 0..result.size { identical(result[i].string, neck.strings[i]) }
+    result.size == strings.size
+      and every i in 0..result.size { result[i].ideal == ideal_length(scale, strings[i], number) }
+      and every i in 0..result.size { identical(result[i].string, strings[i]) }
   }
 
   var row = List<Target>()
-  for i, string in neck.strings {
-    ideal =
-      Length.of(ideal_length(design.scale, string, number)) else fail BoardError.reaches_saddle
-    row.push(Target { string, ideal, leeway: leeway_at(design, neck, i, number) })
+  for i, string in strings {
+    ideal = playable_length(scale, string, number)
+    row.push(Target { string, ideal, leeway: strips[i].leeway(number) })
   }
 
   row
 }
 
-fn leeway_at(design: Design, neck: Neck, string: Int, number: u32) -> Leeway {
-  Leeway {
-    sides: neck.sides(string),
-    before: own_place_at(design, neck, string, number - 1),
-    own: own_place_at(design, neck, string, number),
-    after: if number < design.frets {
-      own_place_at(design, neck, string, number + 1)
-    } else {
-      none
-    },
-  }
-}
-
-// Whether a string's own place at some fret meets or crosses the one before it, or the nut.
-fn own_places_meet(design: Design, neck: Neck) -> Bool {
-  for string in 0..neck.strings.size {
-    for side in neck.sides(string) {
-      if not own_places_advance(design, neck, string, side) { return true }
-    }
-  }
-
-  false
-}
-
-fn own_places_advance(design: Design, neck: Neck, string: Int, side: Ray) -> Bool {
-  var before = side.position_of(neck.nut)
+fn strip_for(design: Design, neck: Neck, i: Int) -> Strip {
+  string = neck.strings[i]
+  var places: List<Line> = [neck.nut]
   for index in 0..design.frets {
-    own = side.position_of(own_place_at(design, neck, string, index + 1))
-    if own <= before { return false }
-    before = own
+    places.push(neck.own_place(string, playable_length(design.scale, string, index + 1)))
   }
 
-  true
+  Strip { sides: neck.sides(i), places }
 }
 
-// Fret 0 is the nut.
-fn own_place_at(design: Design, neck: Neck, string: Int, number: u32) -> Line {
-  if number == 0 { return neck.nut }
-  neck.own_place(neck.strings[string], ideal_length(design.scale, neck.strings[string], number))
+fn playable_length(scale: Scale, string: String, number: u32) -> Length {
+  Length.of(ideal_length(scale, string, number)) else fail BoardError.reaches_saddle
 }
 
 // How much of the string has to vibrate for its note at this fret to be in tune.

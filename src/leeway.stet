@@ -2,8 +2,33 @@
 // would get if it had a piece to itself.
 import ./plane { Line, Position, Ray }
 
-// One string at one fret: the sides of its strip of the board, and its own places at this fret and
-// its neighbors. The nut comes before the first fret, and nothing comes after the last.
+// A string's strip of the board. `places[n]` is its own place at fret n, and `places[0]` is the
+// nut.
+pub data Strip { sides: [Ray; 2], places: List<Line> }
+
+// Whether any two places meet or cross within the strip.
+pub fn Strip.places_meet(self) -> Bool {
+  for n in 1..@places.size {
+    if not @is_past(@places[n], @places[n - 1]) { return true }
+  }
+
+  false
+}
+
+fn Strip.is_past(self, line: Line, other: Line) -> Bool {
+  @sides.all(side => side.position_of(line) > side.position_of(other))
+}
+
+pub fn Strip.leeway(self, fret: Int) -> Leeway {
+  Leeway {
+    sides: @sides,
+    before: @places[fret - 1],
+    own: @places[fret],
+    after: @places.get(fret + 1),
+  }
+}
+
+// The part of a strip around one fret. Nothing comes after the last.
 pub data Leeway { sides: [Ray; 2], before: Line, own: Line, after: Line? }
 
 // How near to the nut a wire may cross this side.

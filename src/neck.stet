@@ -201,7 +201,7 @@ pub fn Neck.fan_slant(self, share: F64) -> F64 {
 
 // The line that a string gets if it has a piece to itself. It follows the fan, and leaves
 // `sounding` of the string to vibrate.
-pub fn Neck.own_place(self, string: String, sounding: Mm) -> Line {
+pub fn Neck.own_place(self, string: String, sounding: Length) -> Line {
   slant = @fan_slant(to_float(sounding) / to_float(string.length))
   Line.through(string.stopped_at(to_float(sounding)), slant)
 }
