@@ -1,4 +1,6 @@
 // A whole fretboard: the neck's strings, a fret for each note, and the wire that they take.
+part proofs/board
+
 import ./design { Design }
 import ./fit { Target }
 import ./fret { Fret, Piece }
@@ -41,6 +43,7 @@ pub fn build(design: Design) -> Board {
 
   // This is last, since any other reason to refuse a design comes first.
   if strips.any(strip => strip.places_meet()) { fail BoardError.slots_cross }
+  proof wires_keep_order(design, neck, strips, frets)
   Board { neck, frets, end }
 }
 
@@ -58,24 +61,57 @@ spec fn plays_its_notes(placed: Fret, number: Int, neck: Neck, design: Design) -
     }
 }
 
-// On both sides of each string's strip of the board, each slot under it is past the nut, and past
-// the slot of the fret before. Slots are straight, so they can't touch between the sides either.
+// On both sides of each string's strip, each slot under it is past the nut, and past its slots at
+// all the frets before. Slots are straight, so they can't touch between the sides either.
 spec fn slots_keep_apart(neck: Neck, frets: [Fret]) -> Bool {
   every k in 0..frets.size {
-    every i in 0..neck.strings.size {
-      every side in [neck.border(i), neck.border(i + 1)] {
-        slot = side.position_of(frets[k].piece_under(i).line)
-        side.position_of(neck.nut) < slot
-          and if k > 0 { side.position_of(frets[k - 1].piece_under(i).line) < slot }
+    every piece in frets[k].pieces {
+      every i in piece.first..piece.end {
+        is_past(piece.line, neck.nut, neck, i) and every j in 0..k {
+          every other in frets[j].pieces {
+            if other.first <= i < other.end { is_past(piece.line, other.line, neck, i) }
+          }
+        }
       }
     }
   }
 }
 
+spec fn is_past(line: Line, other: Line, neck: Neck, string: Int) -> Bool {
+  (near, far) = (neck.border(string), neck.border(string + 1))
+  near.position_of(line) > near.position_of(other)
+    and far.position_of(line) > far.position_of(other)
+}
+
+// Each string has its strip, which starts at the nut and has a place for each fret.
+spec fn one_strip_each(strips: [Strip], neck: Neck, design: Design) -> Bool {
+  strips.size == neck.strings.size
+    and every i in 0..strips.size { is_strip_of(strips[i], i, neck, design) }
+}
+
+spec fn is_strip_of(strip: Strip, i: Int, neck: Neck, design: Design) -> Bool {
+  identical(strip.sides, neck.sides(i))
+    and strip.places.size == design.frets + 1
+    and identical(strip.places[0], neck.nut)
+}
+
+// Each wire of this fret is within the leeway of each string over it.
+spec fn keeps_its_place(placed: Fret, number: Int, strips: [Strip]) -> Bool {
+  every piece in placed.pieces {
+    piece.end <= strips.size
+      and every i in piece.first..piece.end { strips[i].leeway(number).holds(piece.line) }
+  }
+}
+
 fn place_frets(design: Design, neck: Neck, strips: [Strip]) -> List<Fret> {
+  proved require one_strip_each(strips, neck, design)
   claim if succeeds { result.size == design.frets }
   claim if succeeds {
     every k in 0..result.size { plays_its_notes(result[k], k + 1, neck, design) }
+  }
+
+  claim if succeeds {
+    every k in 0..result.size { keeps_its_place(result[k], k + 1, strips) }
   }
 
   var frets = List<Fret>()
@@ -92,6 +128,7 @@ fn targets(scale: Scale, strings: [String], strips: [Strip], number: u32) -> Lis
     result.size == strings.size
       and every i in 0..result.size { result[i].ideal == ideal_length(scale, strings[i], number) }
       and every i in 0..result.size { identical(result[i].string, strings[i]) }
+      and every i in 0..result.size { identical(result[i].leeway, strips[i].leeway(number)) }
   }
 
   var row = List<Target>()
@@ -104,6 +141,8 @@ fn targets(scale: Scale, strings: [String], strips: [Strip], number: u32) -> Lis
 }
 
 fn strip_for(design: Design, neck: Neck, i: Int) -> Strip {
+  claim if succeeds { is_strip_of(result, i, neck, design) }
+
   string = neck.strings[i]
   var places: List<Line> = [neck.nut]
   for index in 0..design.frets {

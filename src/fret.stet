@@ -60,11 +60,19 @@ pub spec fn is_on(stop: Stop, line: Line, string: String) -> Bool {
   units.to_mm(string.path.distance_to(line)) + stop.actual == string.length
 }
 
+// Each wire is within the leeway of each string over it.
+spec fn held_back(pieces: [Piece], row: [Target]) -> Bool {
+  every piece in pieces {
+    piece.end <= row.size and every i in piece.first..piece.end { row[i].leeway.holds(piece.line) }
+  }
+}
+
 // Uses as few pieces as it can, and of the ways to do that, one whose worst error is least.
 pub fn place(neck: Neck, row: [Target], tolerance: Tolerance) -> Fret {
   claim in_tune(result.stops, row, tolerance)
   claim one_wire_each(result.pieces, row.size)
   claim on_their_wires(result.stops, result.pieces, row)
+  claim held_back(result.pieces, row)
 
   var best = fewest_pieces(neck, row, tolerance)
   while best.is_split() {
@@ -83,11 +91,13 @@ fn fewest_pieces(neck: Neck, row: [Target], tolerance: Tolerance) -> Fret {
   claim in_tune(result.stops, row, tolerance)
   claim one_wire_each(result.pieces, row.size)
   claim on_their_wires(result.stops, result.pieces, row)
+  claim held_back(result.pieces, row)
 
   var stops = List<Stop>(), pieces = List<Piece>()
   while stops.size < row.size {
     // The pieces so far make a whole fret for the strings so far.
     invariant one_wire_each(pieces, stops.size) and on_their_wires(stops, pieces, row)
+    invariant held_back(pieces, row)
 
     first = stops.size
     run = longest_run(neck, row[first..], tolerance)
@@ -112,6 +122,7 @@ fn longest_run(neck: Neck, row: [Target], tolerance: Tolerance) -> Run {
   claim 1 <= result.stops.size <= row.size
   claim in_tune(result.stops, row[..result.stops.size], tolerance)
   claim on_its_line(result, row)
+  claim every i in 0..result.stops.size { row[i].leeway.holds(result.line) }
 
   // Most frets are straight, so try that first.
   if row.size >= 2 and straight_run(neck, row, tolerance) is some(whole) { return whole }
@@ -136,6 +147,9 @@ fn lone_run(target: Target) -> Run {
 fn straight_run(neck: Neck, row: [Target], tolerance: Tolerance) -> Run? {
   require row.size >= 2
   claim if result is some(run) { in_tune(run.stops, row, tolerance) and on_its_line(run, row) }
+  claim if result is some(run) {
+    every target in row { target.leeway.holds(run.line) }
+  }
 
   // Errors are rounded, so a line that's a hair over the tolerance may still do.
   line = try fit.best_line(row, neck.max_slant(), max_error: to_float(tolerance) + 0.01)

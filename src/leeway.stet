@@ -8,11 +8,22 @@ pub data Strip { sides: [Ray; 2], places: List<Line> }
 
 // Whether any two places meet or cross within the strip.
 pub fn Strip.places_meet(self) -> Bool {
+  claim result or @in_order(@places.size)
+
   for n in 1..@places.size {
+    invariant @in_order(n)
+
     if not @is_past(@places[n], @places[n - 1]) { return true }
   }
 
   false
+}
+
+// Each of the first `count` places is past all of those before it.
+pub spec fn Strip.in_order(self, count: Int) -> Bool {
+  every n in 0..min(count, @places.size) {
+    every m in 0..n { @is_past(@places[n], @places[m]) }
+  }
 }
 
 fn Strip.is_past(self, line: Line, other: Line) -> Bool {
@@ -20,6 +31,8 @@ fn Strip.is_past(self, line: Line, other: Line) -> Bool {
 }
 
 pub fn Strip.leeway(self, fret: Int) -> Leeway {
+  require 0 < fret < @places.size
+
   Leeway {
     sides: @sides,
     before: @places[fret - 1],
@@ -30,6 +43,20 @@ pub fn Strip.leeway(self, fret: Int) -> Leeway {
 
 // The part of a strip around one fret. Nothing comes after the last.
 pub data Leeway { sides: [Ray; 2], before: Line, own: Line, after: Line? }
+
+// On both sides, the wire strays at most a quarter of the way to the place before, or the one
+// after.
+pub spec fn Leeway.holds(self, wire: Line) -> Bool {
+  @holds_on(@sides[0], wire) and @holds_on(@sides[1], wire)
+}
+
+spec fn Leeway.holds_on(self, side: Ray, wire: Line) -> Bool {
+  own = side.position_of(@own)
+  stray = side.position_of(wire) - own
+  if stray < 0 { return side.position_of(@before) <= own + 4 * stray }
+  if stray > 0 and @after is some(next) { return own + 4 * stray <= side.position_of(next) }
+  true
+}
 
 // How near to the nut a wire may cross this side.
 pub fn Leeway.nearest(self, side: Ray) -> Position { quarter_way(side, @own, @before) }
@@ -43,6 +70,8 @@ fn quarter_way(side: Ray, from: Line, to: Line) -> Position {
 }
 
 pub fn Leeway.allows(self, wire: Line) -> Bool {
+  claim if result { @holds(wire) }
+
   @sides.all(side => {
     at = side.position_of(wire)
     is_too_far = @furthest(side) is some(limit) and at > limit
