@@ -97,7 +97,6 @@ fn fewest_pieces(neck: Neck, row: [Target], tolerance: Tolerance) -> Fret {
   while stops.size < row.size {
     // The pieces so far make a whole fret for the strings so far.
     invariant one_wire_each(pieces, stops.size) and on_their_wires(stops, pieces, row)
-    invariant held_back(pieces, row)
 
     first = stops.size
     run = longest_run(neck, row[first..], tolerance)

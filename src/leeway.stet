@@ -8,20 +8,18 @@ pub data Strip { sides: [Ray; 2], places: List<Line> }
 
 // Whether any two places meet or cross within the strip.
 pub fn Strip.places_meet(self) -> Bool {
-  claim result or @in_order(@places.size)
+  claim result == not @in_order()
 
   for n in 1..@places.size {
-    invariant @in_order(n)
-
     if not @is_past(@places[n], @places[n - 1]) { return true }
   }
 
   false
 }
 
-// Each of the first `count` places is past all of those before it.
-pub spec fn Strip.in_order(self, count: Int) -> Bool {
-  every n in 0..min(count, @places.size) {
+// Each place is past all of those before it.
+pub spec fn Strip.in_order(self) -> Bool {
+  every n in 0..@places.size {
     every m in 0..n { @is_past(@places[n], @places[m]) }
   }
 }

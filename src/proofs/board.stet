@@ -3,17 +3,9 @@ part of board
 // If each string's own places are in order, so are its wires.
 proof fn wires_keep_order(design: Design, neck: Neck, strips: [Strip], frets: [Fret]) {
   require frets.size == design.frets, one_strip_each(strips, neck, design)
-  require every strip in strips { strip.in_order(strip.places.size) }
+  require every strip in strips { strip.in_order() }
   require every k in 0..frets.size { keeps_its_place(frets[k], k + 1, strips) }
   claim slots_keep_apart(neck, frets)
-
-  prove every k in 0..frets.size {
-    every piece in frets[k].pieces {
-      every i in piece.first..piece.end { is_past(piece.line, neck.nut, neck, i) }
-    }
-  } by {
-    stays_past(neck, i, strips[i], k + 1, piece.line, 0, neck.nut)
-  }
 
   prove every k in 0..frets.size {
     every piece in frets[k].pieces {
@@ -33,7 +25,7 @@ proof fn wires_keep_order(design: Design, neck: Neck, strips: [Strip], frets: [F
 // Wires at frets m and n that each stray a quarter of the way leave half of it between them.
 proof fn stays_past(neck: Neck, i: Int, strip: Strip, n: Int, line: Line, m: Int, other: Line) {
   require 0 <= i < neck.strings.size, identical(strip.sides, neck.sides(i))
-  require 0 <= m < n < strip.places.size, strip.in_order(strip.places.size)
+  require 0 <= m < n < strip.places.size, strip.in_order()
   require strip.leeway(n).holds(line)
   require if m == 0 { identical(other, strip.places[0]) } else { strip.leeway(m).holds(other) }
   claim is_past(line, other, neck, i)
