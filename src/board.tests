@@ -126,6 +126,9 @@ test "Partch's scale takes more pieces, so that none leans into the fret before"
   expect board.crowded_frets() == []
   expect board.frets.sum(placed => placed.pieces.size) == 189
   expect board.total_wire() == 2208.3
+  expect board.frets[35].errors() == [[0], [0], [0], [0.182, -0.182], [0]]
+  expect board.frets[36].errors() == [[0], [0], [0], [0, 0], [0]]
+  expect board.frets[37].errors() == [[0, 0], [0.427, 0.975], [0, 0]]
 }
 
 test "strings don't share a wire that would run into the nut" {

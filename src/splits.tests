@@ -4,6 +4,7 @@ import ./board { Board }
 import ./design
 import ./fret { Fret }
 import ./instrument { Instrument, Small }
+import ./neck
 import ./plane { Point, Ray }
 import ./samples { fanned_seven, just_guitar, partch_guitar }
 import ./units { to_float }
@@ -189,4 +190,38 @@ test "nor has one where the frets are close enough to hold each other's wires ba
   steps: [Small; 3],
 ) {
   expect_best_frets(each(made.dense_design_text(steps), made.uneven_design_text(steps)))
+}
+
+// The least that any string's own place moves toward the bridge, from one fret to the next.
+fn least_advance(plan: design.Design) -> F64 {
+  strung = neck.lay_out(plan)
+  rows = List.filled_by(plan.frets + 1, number => strung.strings.map(string => {
+    share = plan.scale.sounding_share(string.open, u32(number))
+    Note { nut: string.path.start, saddle: string.saddle(), share }
+  }))
+
+  var least = F64.infinity()
+  for i in 0..strung.strings.size {
+    for side in [strung.border(i), strung.border(i + 1)] {
+      tips = rows.map(notes => own_tip(notes, i, side))
+      for n in 1..tips.size { least = min(least, tips[n].x - tips[n - 1].x) }
+    }
+  }
+
+  least
+}
+
+test "frets are said to cross just where no way of splitting would keep them apart" (
+  made: Instrument,
+  steps: [Small; 3],
+) {
+  text = made.uneven_design_text(steps, margin: each(300.0, 500.0, 800.0))
+  plan = design.read(text)
+  _ = board.build(plan) catch board.BoardError(problem) {
+    // On so wide a board, a slot's tip may reach the saddles, and that reason comes first.
+    expect problem is :reaches_saddle or least_advance(plan) <= 0.0
+    return
+  }
+
+  expect least_advance(plan) > 0.0
 }
