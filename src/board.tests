@@ -200,6 +200,25 @@ test "a fan that comes to a point on the board, or just at its edge, is refused"
   expect close.total_wire() == 817.4 and close.crowded_frets() == [1, 2, 3]
 }
 
+test "a piece that misses the nut by less than a drawing can show is only crowded" {
+  strings = List.filled_by(6, i => "string {640 - 2 * i} 0.2\n").join("")
+  board = board_of(
+    strings + """
+      string 630.5 0.6 open 2
+      nut-width 6046
+      heel-width 6046.5
+      margin 3000
+      notes 12c 21c 36c
+      frets 4
+      perpendicular 5
+      tolerance 0
+      """
+  )
+  tip = slot_for(board.neck, board.frets[0].piece_under(6)).end
+  expect 1e-5 < tip.x - board.corners()[3].x < 1e-4
+  expect board.crowded_frets().has(1)
+}
+
 test "a lone fret that would cross the nut is refused" {
   expect board_of(steep_fan(30.0).replace("frets 3", "frets 1")) fails BoardError.slots_cross
 }

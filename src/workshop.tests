@@ -313,21 +313,21 @@ test "the report warns of just the frets that are drawn within 2 mm of the one b
 }
 
 // Both ends of `slot` are on the bridge's side of the line through `other` if `sign` is -1, or on
-// the nut's side if it's 1.
-fn is_beside(slot: [Point], other: [Point], sign: F64) -> Bool {
-  slot.all(tip => sign * side(other[0], other[1], tip) > 0.0)
+// the nut's side if it's 1, give or take `slack` millimeters.
+fn is_beside(slot: [Point], other: [Point], sign: F64, slack: F64) -> Bool {
+  slot.all(tip => sign * side(other[0], other[1], tip) / other[0].distance_to(other[1]) > -slack)
 }
 
-fn Printout.expect_slots_apart(self) {
+fn Printout.expect_slots_apart(self, slack: F64 = 0.0) {
   (saddles, slots, corners) = (@saddles(), @slots(), @corners())
-  expect slots.all(slot => is_beside(slot, [corners[0], corners[3]], -1.0))
+  expect slots.all(slot => is_beside(slot, [corners[0], corners[3]], -1.0, slack))
 
   // Two slots that don't touch have one that's wholly to one side of the other.
   for i, nut in @nuts() {
     under = slots.filter(slot => sounding_share(nut, saddles[i], slot) is not none)
     for index, slot in under {
       for before in under[..index] {
-        expect is_beside(slot, before, -1.0) or is_beside(before, slot, 1.0)
+        expect is_beside(slot, before, -1.0, slack) or is_beside(before, slot, 1.0, slack)
       }
     }
   }
@@ -347,7 +347,9 @@ test "however wide the margins are, a board isn't drawn with slots that touch" (
 ) {
   text = made.uneven_design_text(steps, margin: each(30.0, 300.0, 3000.0))
   printed = print_design(text) catch board.BoardError(_) { return }
-  printed.expect_slots_apart()
+
+  // The fan may come to a point a hair outside the board, and drawings are rounded to 0.0001 mm.
+  printed.expect_slots_apart(slack: 2e-4)
 }
 
 test "each template is full size, and no line runs off its page" (made: Instrument) {
