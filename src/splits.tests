@@ -30,8 +30,20 @@ fn Note.share_over(self, point: Point, slant: F64) -> F64 {
 }
 
 fn Note.may_stray_to(self, point: Point, slant: F64) -> Bool {
-  @nearest.all(limit => past(limit, point, slant) <= 2e-9)
-    and @furthest.all(limit => past(limit, point, slant) >= -2e-9)
+  @nearest.all(limit => past(limit, point, slant) <= 1e-11)
+    and @furthest.all(limit => past(limit, point, slant) >= -1e-11)
+}
+
+// The program measures a wire's leeway in whole picometers, so a wire that's within a few of its
+// limit may go either way.
+const hair = 3e-9
+
+fn Note.with_more_leeway(self, more: F64) -> Note {
+  Note {
+    ..self,
+    nearest: @nearest.map(limit => limit.moved(-more, 0.0)),
+    furthest: @furthest.map(limit => limit.moved(more, 0.0)),
+  }
 }
 
 // How far `other` is toward the bridge from a wire with this slant through `point`.
@@ -103,12 +115,14 @@ fn expect_best_split(placed: Fret, notes: [Note], tolerance: F64) {
   // An error is rounded to the nearest 0.001 cent, from a length that's rounded to a nanometer, so
   // one that's almost exactly 0.0005 over the tolerance may go either way.
   steepest = steepest_playable(notes)
-  expect placed.pieces.size <= least_pieces(notes, tolerance + 0.00045, steepest)
-  expect placed.pieces.size >= least_pieces(notes, tolerance + 0.00055, steepest)
+  tight = notes.map(note => note.with_more_leeway(-hair))
+  loose = notes.map(note => note.with_more_leeway(hair))
+  expect placed.pieces.size <= least_pieces(tight, tolerance + 0.00045, steepest)
+  expect placed.pieces.size >= least_pieces(loose, tolerance + 0.00055, steepest)
 
   worst = to_float(placed.worst_error())
   if worst > 0.0 {
-    expect least_pieces(notes, worst - 0.00055, steepest) > placed.pieces.size
+    expect least_pieces(tight, worst - 0.00055, steepest) > placed.pieces.size
   }
 }
 
@@ -117,6 +131,9 @@ fn expect_best_lines(placed: Fret, notes: [Note]) {
   for piece in placed.pieces {
     own = notes[piece.first..piece.end]
     expect piece.line.slant.abs() <= steepest + 1e-9
+    expect own.all(
+      note => note.with_more_leeway(hair).may_stray_to(piece.line.at(0.0), piece.line.slant)
+    )
     if own is [lone] {
       expect piece.line.slant.is_near(fan_slant(notes, lone.share), 1e-9)
     }
@@ -124,7 +141,8 @@ fn expect_best_lines(placed: Fret, notes: [Note]) {
     worst = placed.stops[piece.first..piece.end].map(stop => stop.error().abs()).max()
       else panic("a piece has a string")
     if worst > 0 {
-      expect not can_share(own, to_float(worst) - 0.00055, steepest)
+      tight = own.map(note => note.with_more_leeway(-hair))
+      expect not can_share(tight, to_float(worst) - 0.00055, steepest)
     }
   }
 }
@@ -185,11 +203,28 @@ test "no playable split of a fret in Partch's scale has fewer pieces, or as many
   expect_best_frets(partch_guitar + "\ntolerance {each(0, 2, 7)}")
 }
 
-test "nor has one where the frets are close enough to hold each other's wires back" (
+test "no playable split is better where close frets hold each other's wires back" (
   made: Instrument,
   steps: [Small; 3],
 ) {
   expect_best_frets(each(made.dense_design_text(steps), made.uneven_design_text(steps)))
+}
+
+test "two strings' leeways may miss each other, or overlap, by a few picometers" {
+  // They overlap at the 7th fret, and miss at the 10th.
+  text = """
+    string 641 0.2 open 1
+    string 638 0.2 open 2
+    nut-width 17
+    heel-width 17.25
+    notes 2c 4c 8c
+    frets 11
+    perpendicular 0
+    tolerance 0.05
+    """
+  expect_best_frets(text)
+  frets = board.build(design.read(text)).frets
+  expect not frets[6].is_split() and frets[9].is_split()
 }
 
 // The least that any string's own place moves toward the bridge, from one fret to the next.
