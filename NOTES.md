@@ -11,6 +11,7 @@ None.
 5. The templates are full size, and a fret that I cut on its line plays the pitch that the report says.
 6. A wire that I cut to the listed length is never too short for its slot.
 7. No slot crosses or touches another under the same string, or reaches the nut.
+8. Every saddle is at the `bridge-spacing` that I gave, and can reach its cross within its travel.
 
 ## Other rules
 - A string's *own place* at a fret is the slot that it gets if it has a piece to itself: through its ideal point, following the fan, from one side of its strip of the board to the other.
@@ -24,7 +25,7 @@ None.
 - A setting other than `string` can't be given twice.
 - The nut is straight. Where the string lengths don't make an even fan, each saddle goes where its string's length puts it.
 - The gaps at the nut are measured between the notches, square across the neck, with each notch as wide as its string. On a slanted nut, the gaps between the strings themselves can differ a little: 0.06 mm on a 34 to 37 inch bass.
-- The outer strings keep their margins at the last fret. At the line between their saddles, the strings' centers are evenly spaced.
+- Without `bridge-spacing`, the outer strings keep their margins at the last fret, and the board's edges run parallel to them. At the line between their saddles, the strings' centers are evenly spaced.
 - `perpendicular` counts frets from the scale's root, whatever the strings are tuned to.
 - A piece of a split fret ends in the middle of the gap between two strings, measured square across the neck. Pieces under different strings may meet end to end.
 - Wire lengths are flat slot lengths, rounded up to 0.1 mm, with nothing added for a radius or for trimming.
@@ -34,3 +35,15 @@ None.
 - A design is refused if any two strings would touch, if one would hang over the edge of the board, if the board would end within 1 mm of a saddle, if a string would splay by 1 in 2 or more, or if the fan is so steep that frets would nearly run along the strings.
 - If there's no other reason, a design is refused if a string's own places at two frets would meet or cross, or one would meet the nut. The end of the board is worked out first, from playable wires. Places that miss by any amount are only crowded, even if a drawing's 0.0001 mm can't show the gap.
 - `--out` makes its folder and replaces the three templates one at a time, with no journal. It writes nothing if the design is refused, or if a file that it would replace holds a whole design or can't be read.
+
+### Fitting a bridge
+- With `bridge-spacing`, the saddles themselves are evenly spaced, even where an odd length puts one out of line. They're centered midway between the outer notches' centers.
+- Each edge of the board then runs from the nut's corner through a *heel point*, square across from its outer string's ideal point at the last fret. That's half the string's thickness plus `margin` further out, or half of `heel-width` from the center line if that's given.
+- An edge is refused if it splays as a string may not: by 1 in 2 or more, or so that the fan's frets would nearly run along it. So is one whose heel point isn't past the nut's corner.
+- A string may not hang over anywhere from the nut to the end of the board, so `overhang` counts.
+- A setback moves only its saddle, parallel to the center line. The report's Bridge row, the limit on a wire's lean, whether strings touch and the 1 mm from the board to a saddle all go by the saddles before setback, and not by a one-piece bridge's front stops.
+- `setback 0` counts as a setting, so it brings the Saddles table. The bridge template only mentions setbacks above zero.
+- Each front stop has to be at least 1 mm past the line of the board's end, parallel to the center line, even if it's further out than the board's corner.
+- A one-piece bridge is placed so that the least room that any saddle has, forward or back, is greatest. It isn't moved from there to clear the board.
+- A saddle's room and a front stop's distance from the board are measured to the nanometer, and a saddle may sit on a stop. If the saddles can't all reach, the refusal gives the travel that's needed, rounded up to 0.1 mm.
+- Once the end of the board is known, the first of these reasons to refuse a design is given: the board reaches a saddle, a string hangs over, the travel is too short, a front stop is too near, frets cross.
