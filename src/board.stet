@@ -21,6 +21,7 @@ pub data Board { neck: Neck, frets: List<Fret>, end: Line }
 
 pub table BoardError | message: Str {
   reaches_saddle     | "the board would reach a saddle: use fewer frets, less overhang or closer lengths"
+  hangs_over         | "an outer string would hang over the edge of the board: raise heel-width or margin, or use less overhang"
   slots_cross        | "frets would cross each other or the nut, even if split: use less margin or closer lengths"
 }
 
@@ -40,6 +41,9 @@ pub fn build(design: Design) -> Board {
   frets = place_frets(design, neck, strips)
   end = end_line(design, neck, frets)
   if neck.strings.any(string => reaches_saddle(end, string)) { fail BoardError.reaches_saddle }
+
+  // The strings are on the board at the nut, so only an edge that closes in on one can cross it.
+  if neck.heel is not none and neck.hangs_over_at(end) { fail BoardError.hangs_over }
 
   // This is last, since any other reason to refuse a design comes first.
   if strips.any(strip => strip.places_meet()) { fail BoardError.slots_cross }

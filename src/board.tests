@@ -248,3 +248,18 @@ test "the steepest fan on the widest board is refused, and doesn't overflow" {
     frets 1
     """) fails BoardError.slots_cross
 }
+
+test "a string can't hang over either edge, even past the last fret" {
+  // The outer strings splay by 5 mm, so they use up their 3 mm margins 360 mm from the nut on the
+  // short one, which is 60 mm past its 12th fret. On the long one, it's 64 mm past.
+  (first, last) = each(("600", "640"), ("640", "600"))
+  text = parallel(first, "auto", last, "bridge-spacing 15\nperpendicular 12\n")
+  expect board_of(text + "overhang 59.9") succeeds
+  expect board_of(text + "overhang 60.1") fails BoardError.hangs_over
+}
+
+test "a heel that's narrower than the strings is refused for its edges" {
+  text = parallel("600", "auto", "640", "bridge-spacing 10")
+  width = each("20.9", "10", "0.000001")
+  expect board_of(text.replace("heel-width 27", "heel-width {width}")) fails BoardError.hangs_over
+}

@@ -14,14 +14,18 @@ pub data Design {
   title: Text,
   strings: List<StringPlan>,
   nut_width: Length,
-  heel_width: Length,
+  heel_width: Length?,
   margin: Length,
   overhang: Length,
   scale: Scale,
   frets: FretCount,
   perpendicular: u32?,
   tolerance: Tolerance,
-} where strings.size >= 2 and has_outer_lengths(strings)
+  bridge_spacing: Length?,
+}
+  where strings.size >= 2
+    and has_outer_lengths(strings)
+    and (heel_width is not none or bridge_spacing is not none)
 
 // `line` is none if no one line is at fault.
 pub data Mistake { line: Int? = none, message: Text }
@@ -42,6 +46,7 @@ type Draft {
   frets: FretCount? = none,
   perpendicular: u32? = none,
   tolerance: Tolerance? = none,
+  bridge_spacing: Length? = none,
 }
 
 pub fn read(text: Str) -> Design {
@@ -71,6 +76,7 @@ fn Draft.set(edit self, name: Str, values: [Str]) {
     "frets" => set_once(edit @frets, name, read_fret_count(only(name, values)))
     "perpendicular" => set_once(edit @perpendicular, name, read_count(only(name, values)))
     "tolerance" => set_once(edit @tolerance, name, read_tolerance(only(name, values)))
+    "bridge-spacing" => set_once(edit @bridge_spacing, name, read_length(only(name, values)))
     else => fail mistake("'{name}' isn't a setting")
   }
 }
@@ -81,10 +87,13 @@ fn Draft.finish(self) -> Design {
     fail mistake("the first and last strings need lengths, and can't be auto")
   }
 
+  nut_width = @nut_width else fail mistake("nut-width is missing")
+  if @heel_width is none and @bridge_spacing is none { fail mistake("heel-width is missing") }
+
   design = Design {
     strings: @strings,
-    nut_width: @nut_width else fail mistake("nut-width is missing"),
-    heel_width: @heel_width else fail mistake("heel-width is missing"),
+    nut_width,
+    heel_width: @heel_width,
     scale: @scale else fail mistake("the scale is missing: give 'equal' or 'notes'"),
     frets: @frets else fail mistake("frets is missing"),
     perpendicular: @perpendicular,
@@ -92,6 +101,7 @@ fn Draft.finish(self) -> Design {
     margin: @margin else 3,
     overhang: @overhang else 10,
     tolerance: @tolerance else 2,
+    bridge_spacing: @bridge_spacing,
   }
 
   // Any more, and a fret could be nearer to the next note than to its own, or pass the next fret.

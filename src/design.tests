@@ -88,3 +88,11 @@ test "a length with too many decimals is told so" {
   setting = each("string X 1", "string 600 X", "nut-width X", "margin Xin")
   expect complaint(setting.replace("X", "65.3846153")).contains("up to six decimals")
 }
+
+test "a bridge's spacing makes the heel's width optional" {
+  spaced = least + "bridge-spacing 0.416in\n"
+  expect read(spaced).bridge_spacing == 10.5664 and read(spaced).heel_width == 40
+  expect read(spaced.replace("heel-width 40", "")).heel_width is none
+  expect complaint(spaced + "bridge-spacing 10") == "8: bridge-spacing is given twice"
+  expect complaint("bridge-spacing 0").starts_with("1: '0' isn't a length")
+}

@@ -28,6 +28,7 @@ pub data Instrument {
   extra_frets: Small,
   perpendicular: Small,
   tolerance: Small,
+  spacing: Small,
 }
 
 pub fn Instrument.string_count(self) -> Int { 2 + @count % 7 }
@@ -35,6 +36,7 @@ pub fn Instrument.fret_count(self) -> Int { 4 + @extra_frets }
 
 pub fn Instrument.nut_width(self) -> F64 { F64(7 * @string_count() + 3) }
 pub fn Instrument.heel_width(self) -> F64 { F64(9 * @string_count() + 3) }
+pub fn Instrument.bridge_spacing(self) -> F64 { 6.0 + F64(@spacing) / 2.0 }
 pub fn Instrument.thickness(self, i: Int) -> F64 { F64(2 + @strings[i].gauge) / 10.0 }
 
 // The ratio of a fret's note on string i to the open string.
@@ -65,6 +67,23 @@ pub fn Instrument.design_text(self) -> Text {
     perpendicular {@perpendicular}
     tolerance {@tolerance}
     """
+}
+
+// A heel that's wide enough for the strings, wherever the last fret is between nut and bridge.
+pub fn Instrument.roomy_heel_width(self) -> F64 {
+  max(@nut_width(), @bridge_spacing() * F64(@string_count() - 1) + 4.0)
+}
+
+// Fits one of this instrument's designs to its bridge's spacing, in place of its heel width.
+pub fn Instrument.spaced(self, design: Str, heel_width: F64? = none) -> Text {
+  heel = if heel_width is some(width) { "heel-width {width}\n" } else { "" }
+  design.replace("heel-width", "# heel-width") + "\nbridge-spacing {@bridge_spacing()}\n{heel}"
+}
+
+// The instrument with each way of laying out its strings and edges.
+pub fn Instrument.each_design_text(self) -> Text {
+  plain = @design_text()
+  each(plain, @spaced(plain), @spaced(plain, @roomy_heel_width()))
 }
 
 // The same strings, with a scale whose steps are from 2 to 14 cents, or about 0.7 to 5 mm.

@@ -1,7 +1,7 @@
 // These tests run the real main on a simulated machine.
 import tasks
 import server/scenarios { CommandResult, read_file, run_command, write_file }
-import ./samples { fanned_seven, just_guitar, parallel, steep_fan }
+import ./samples { fanned_seven, just_guitar, parallel, replacement_neck, steep_fan }
 
 fn with_tool(scene: fn()) {
   scenarios.run(main, autostart: false, files: [("seven", fanned_seven)], scene)
@@ -73,6 +73,20 @@ test "a design whose frets would cross is refused, and nothing is written" with 
     expect run_command("- --out templates", input: steep_fan(30.0)) == refusal(1, message)
     expect template_names.all(name => read_file("templates/{name}") is none)
   })
+}
+
+fn expect_refused(input: Str, message: Str) {
+  with_tool(() => {
+    expect run_command("- --out templates", input: input) == refusal(1, message)
+    expect template_names.all(name => read_file("templates/{name}") is none)
+  })
+}
+
+test "a bridge that's too wide for the heel is refused" with scenarios {
+  expect_refused(
+    replacement_neck.replace("43.9", "43").replace("11.1", "12.5") + "overhang 25",
+    "an outer string would hang over the edge of the board: raise heel-width or margin, or use less overhang",
+  )
 }
 
 test "a design that can't be read exits with 2" with scenarios {

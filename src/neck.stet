@@ -1,5 +1,6 @@
 // Lays the strings out from the nut to their saddles. The outer two set the fan, and the others aim
-// at evenly spaced points on the line between those two's saddles.
+// at evenly spaced points on the line between those two's saddles. With a bridge spacing, it's the
+// saddles themselves that are evenly spaced, and the board's edges are fitted around the strings.
 import ./design { Design, StringPlan }
 import ./nut { Notch }
 import ./plane { Line, Point, Ray }
@@ -27,15 +28,29 @@ fn String.edge(self, side: F64) -> Ray {
   Ray { ..@path, start: @path.start.moved(0.0, side * reach) }
 }
 
-pub data Neck { strings: List<String>, nut: Line, bridge: Line, nut_width: Length }
-  where strings.size >= 2
+// A point on an edge of the board, square across from an outer string's ideal point at the last
+// fret. It's `margin` beyond that string.
+pub data HeelPoint { at: Point, margin: Mm }
+
+pub data Heel { first: HeelPoint, last: HeelPoint }
+
+pub data Neck {
+  strings: List<String>,
+  nut: Line,
+  bridge: Line,
+  nut_width: Length,
+  bridge_spacing: Length?,
+  heel: Heel?,  // With none, the board's edges are parallel to the outer strings.
+} where strings.size >= 2
 
 pub table NeckError | message: Str {
   nut_too_narrow    | "the strings and margins don't fit in nut-width"
   strings_touch     | "strings would touch before their saddles: raise heel-width"
+  spacing_too_close | "strings would touch before their saddles: raise bridge-spacing"
   touch_at_nut      | "strings would touch where they splay from the nut: raise nut-width"
   over_edge         | "an outer string would hang over the edge of the board: raise margin"
   too_splayed       | "the strings splay too much for their lengths: check the widths and the frets"
+  edge_too_splayed  | "an edge of the board would splay too much: check the widths, the fan and the frets"
   too_fanned        | "the fan is too steep for the neck's taper: bring the outer lengths closer"
   too_long          | "an auto string would be over 100 m long"
 }
@@ -84,8 +99,8 @@ pub fn lay_out(design: Design) -> Neck {
     else fail NeckError.nut_too_narrow
 
   last = design.strings.size - 1
-  (first_nut, first_saddle) = outer_ends(design, design.strings[0], notches[0], side: -1.0)
-  (last_nut, last_saddle) = outer_ends(design, design.strings[last], notches[last], side: 1.0)
+  (first_nut, first_saddle) = outer_ends(design, notches, 0, side: -1.0)
+  (last_nut, last_saddle) = outer_ends(design, notches, last, side: 1.0)
   spacing = (last_saddle.y - first_saddle.y) / F64(last)
   if spacing <= 0.0 { fail NeckError.strings_touch }
 
@@ -97,11 +112,20 @@ pub fn lay_out(design: Design) -> Neck {
     invariant as_planned(strings, design.strings[..i])
 
     start = nut_line.at(y_at_nut(design, notches[i]))
-    aim = bridge.at(first_saddle.y + spacing * F64(i))
+    aim = aim_for(design, plan, start, bridge.at(first_saddle.y + spacing * F64(i)))
     strings.push(stretch(plan, notches[i], start, aim))
   }
 
-  neck = Neck { strings, nut: nut_line, bridge, nut_width: design.nut_width }
+  heel = heel_for(design, strings[0], strings[last])
+  neck = Neck {
+    strings,
+    nut: nut_line,
+    bridge,
+    nut_width: design.nut_width,
+    bridge_spacing: design.bridge_spacing,
+    heel,
+  }
+
   neck.check_playable()
   neck
 }
@@ -110,18 +134,39 @@ fn y_at_nut(design: Design, notch: Notch) -> F64 {
   notch.center() - to_float(design.nut_width) / 2.0
 }
 
-// An outer string's ends at the nut and the saddle. It keeps its margin at the last fret too.
-fn outer_ends(design: Design, plan: StringPlan, notch: Notch, side: F64) -> (Point, Point) {
-  length = to_float(plan.length else panic("a design's outer strings have lengths"))
-  nut_y = y_at_nut(design, notch)
-  heel_y = side * to_float(design.heel_width - design.margin * 2 - plan.thickness) / 2.0
-  splay = (heel_y - nut_y) / (1.0 - design.scale.sounding_share(plan.open, design.frets))
-  if splay.abs() >= length { fail NeckError.too_splayed }
+// An outer string's ends at the nut and the saddle.
+fn outer_ends(design: Design, notches: [Notch], i: Int, side: F64) -> (Point, Point) {
+  plan = design.strings[i]
+  nut_y = y_at_nut(design, notches[i])
+  splay = match design.bridge_spacing {
+    some(spacing) => splay_to_spacing(spacing, notches, side)
+    none => splay_to_heel(design, plan, nut_y, side)
+  }
 
   // The perpendicular fret is at x = 0.
-  run = (length * length - splay * splay).sqrt()
+  run = run_along(plan.length else panic("a design's outer strings have lengths"), splay)
   saddle_x = run * perpendicular_share(design)
   (Point { x: saddle_x - run, y: nut_y }, Point { x: saddle_x, y: nut_y + splay })
+}
+
+// Both outer strings splay equally, which centers the saddles between their notches.
+fn splay_to_spacing(spacing: Length, notches: [Notch], side: F64) -> F64 {
+  last = notches.size - 1
+  side * (to_float(spacing) * F64(last) - (notches[last].center() - notches[0].center())) / 2.0
+}
+
+// The string keeps its margin at the last fret too.
+fn splay_to_heel(design: Design, plan: StringPlan, nut_y: F64, side: F64) -> F64 {
+  width = design.heel_width else panic("a design with no bridge spacing has a heel width")
+  heel_y = side * to_float(width - design.margin * 2 - plan.thickness) / 2.0
+  (heel_y - nut_y) / (1.0 - design.scale.sounding_share(plan.open, design.frets))
+}
+
+// How far a string runs along the neck, if it goes `splay` across it.
+fn run_along(string_length: Length, splay: F64) -> F64 {
+  length = to_float(string_length)
+  if splay.abs() >= length { fail NeckError.too_splayed }
+  (length * length - splay * splay).sqrt()
 }
 
 fn perpendicular_share(design: Design) -> F64 {
@@ -129,26 +174,71 @@ fn perpendicular_share(design: Design) -> F64 {
   design.scale.sounding_share(0, fret)
 }
 
+// An odd length moves a saddle along its string, but a bridge's spacing holds it at the same y.
+fn aim_for(design: Design, plan: StringPlan, start: Point, on_bridge: Point) -> Point {
+  if design.bridge_spacing is none { return on_bridge }
+  length = plan.length else return on_bridge
+  Point { x: start.x + run_along(length, on_bridge.y - start.y), y: on_bridge.y }
+}
+
 fn stretch(plan: StringPlan, notch: Notch, start: Point, aim: Point) -> String {
-  if (aim.y - start.y).abs() >= max_skew * (aim.x - start.x) { fail NeckError.too_splayed }
+  if splays_too_much(start, aim) { fail NeckError.too_splayed }
   length =
     plan.length else Length.of(units.to_mm(start.distance_to(aim))) else fail NeckError.too_long
   String { path: Ray.toward(start, aim), length, thickness: plan.thickness, open: plan.open, notch }
 }
 
+fn heel_for(design: Design, first: String, last: String) -> Heel? {
+  if design.bridge_spacing is none { return none }
+  Heel { first: heel_point(design, first, side: -1.0), last: heel_point(design, last, side: 1.0) }
+}
+
+fn heel_point(design: Design, string: String, side: F64) -> HeelPoint {
+  share = design.scale.sounding_share(string.open, design.frets)
+  ideal = string.stopped_at(share * to_float(string.length))
+  string_out = side * ideal.y + to_float(string.thickness) / 2.0
+  edge_out = match design.heel_width {
+    some(width) => to_float(width) / 2.0
+    none => string_out + to_float(design.margin)
+  }
+
+  HeelPoint {
+    at: Point { x: ideal.x, y: side * edge_out },
+    margin: units.to_mm(edge_out - string_out),
+  }
+}
+
 fn Neck.check_playable(self) {
   // Two strings needn't be neighbors to touch, since those between them may be shorter.
   for i, string in @strings {
-    if @strings[..i].any(before => touch(before, string)) { fail NeckError.strings_touch }
+    if @strings[..i].any(before => touch(before, string)) {
+      fail if @bridge_spacing is none {
+        NeckError.strings_touch
+      } else {
+        NeckError.spacing_too_close
+      }
+    }
   }
 
-  steepest = @max_slant()
-  if @strings.any(string => steepest * string.path.taper.abs() >= max_skew) {
-    fail NeckError.too_fanned
-  }
+  if @strings.any(string => @frets_run_along(string.path)) { fail NeckError.too_fanned }
 
   @check_room_at_nut()
+  if @heel is some(heel) {
+    @check_edge(@border(0), heel.first.at)
+    @check_edge(@border(@strings.size), heel.last.at)
+  }
 }
+
+// An edge has a string's limits, since each slot needs a clear crossing with it too.
+fn Neck.check_edge(self, edge: Ray, heel: Point) {
+  if splays_too_much(edge.start, heel) or @frets_run_along(edge) { fail NeckError.edge_too_splayed }
+}
+
+fn splays_too_much(start: Point, end: Point) -> Bool {
+  (end.y - start.y).abs() >= max_skew * (end.x - start.x)
+}
+
+fn Neck.frets_run_along(self, ray: Ray) -> Bool { @max_slant() * ray.taper.abs() >= max_skew }
 
 // A string that splays from a slanted nut covers a little more of its face than the notch does.
 fn Neck.check_room_at_nut(self) {
@@ -161,6 +251,13 @@ fn Neck.check_room_at_nut(self) {
   first = @strings[0].edge(-1.0).meet(@nut)
   last = @strings[@strings.size - 1].edge(1.0).meet(@nut)
   if max(-first.y, last.y) > to_float(@nut_width) / 2.0 { fail NeckError.over_edge }
+}
+
+// Whether an outer string is over an edge of the board where it crosses this line.
+pub fn Neck.hangs_over_at(self, line: Line) -> Bool {
+  count = @strings.size
+  @strings[0].edge(-1.0).meet(line).y < @border(0).meet(line).y
+    or @strings[count - 1].edge(1.0).meet(line).y > @border(count).meet(line).y
 }
 
 // If they're apart at the nut, it's enough to look where the shorter one ends.
@@ -177,7 +274,12 @@ pub fn Neck.least_spacing(self) -> F64 {
   var least = F64.infinity()
   for i in 1..@strings.size {
     (a, b) = (@strings[i - 1].path, @strings[i].path)
-    least = min(least, min(b.start.y - a.start.y, b.meet(@bridge).y - a.meet(@bridge).y))
+    at_bridge = match @bridge_spacing {
+      some(spacing) => to_float(spacing)
+      none => b.meet(@bridge).y - a.meet(@bridge).y
+    }
+
+    least = min(least, min(b.start.y - a.start.y, at_bridge))
   }
 
   least
@@ -212,11 +314,19 @@ pub fn Neck.border(self, i: Int) -> Ray {
   require 0 <= i <= @strings.size
 
   half = to_float(@nut_width) / 2.0
-  if i == 0 { return Ray { ..@strings[0].path, start: @nut.at(-half) } }
+  if i == 0 { return board_edge(@nut.at(-half), @strings[0], @heel?.first) }
   before = @strings[i - 1]
-  if i == @strings.size { return Ray { ..before.path, start: @nut.at(half) } }
+  if i == @strings.size { return board_edge(@nut.at(half), before, @heel?.last) }
 
   before.edge(1.0).midway_to(@strings[i].edge(-1.0))
+}
+
+fn board_edge(corner: Point, string: String, heel: HeelPoint?) -> Ray {
+  if heel is some(point) {
+    Ray.toward(corner, point.at)
+  } else {
+    Ray { ..string.path, start: corner }
+  }
 }
 
 // The two sides of string i's strip.

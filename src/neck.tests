@@ -187,3 +187,68 @@ test "a border stays in the middle of its gap, all along a tapered neck" {
     }
   }
 }
+
+test "at a bridge's spacing, an auto saddle is in line and an odd one keeps its place across" {
+  neck = neck_of("""
+    string 600 1
+    string 400 1
+    string auto 1
+    string 620 1
+    nut-width 37
+    equal 12
+    frets 5
+    bridge-spacing 70
+    """)
+  for i, y in [-105.0, -35.0, 35.0, 105.0] { expect neck.strings[i].saddle().y.is_near(y, 1e-6) }
+  expect neck.strings[2].saddle().is_at(neck.bridge.at(35.0).x, 35.0)
+}
+
+test "short strings that would cross beyond their saddles leave room for labels" {
+  strings = ["600", "300", "300", "600"].map(length => "string {length} 1\n").join("")
+  expect neck_of(strings + "nut-width 37\nequal 12\nfrets 5\nbridge-spacing 4").least_spacing()
+    == 4.0
+}
+
+test "a spacing that the strings can't keep is refused" {
+  expect neck_of(parallel("600", "600", "600", "bridge-spacing 1.01")) succeeds
+  expect neck_of(
+    parallel("600", "600", "600", "bridge-spacing 1")
+  ) fails NeckError.spacing_too_close
+  expect neck_of(parallel("600", "600", "600", "bridge-spacing 278")) succeeds
+  spacing = each(279, 700)
+  expect neck_of(
+    parallel("600", "600", "600", "bridge-spacing {spacing}")
+  ) fails NeckError.too_splayed
+}
+
+test "an inner string that's too short to reach its saddle is refused" {
+  text = "string 600 1\n" + parallel("10", "600", "600", "bridge-spacing 40")
+  expect neck_of(text) fails NeckError.too_splayed
+}
+
+// Parallel strings, on a board that widens from 27 mm at the nut.
+fn flared(first: Str, last: Str, heel_width: Int) -> Neck {
+  text = parallel(first, "auto", last, "bridge-spacing 10\nperpendicular 0")
+  neck_of(text.replace("heel-width 27", "heel-width {heel_width}"))
+}
+
+test "an edge may splay by just under 1 in 2" {
+  // That's 150 mm by the short string's 12th fret.
+  (first, last) = each(("600", "610"), ("610", "600"))
+  expect flared(first, last, 326) succeeds
+  expect flared(first, last, 327) fails NeckError.edge_too_splayed
+}
+
+test "an edge is refused once the fan's slant times its taper reaches a half" {
+  // The bridge's slant is 4, so the limit is 37.5 mm by the short string's 12th fret.
+  (first, last) = each(("600", "680"), ("680", "600"))
+  expect flared(first, last, 101) succeeds
+  expect flared(first, last, 102) fails NeckError.edge_too_splayed
+}
+
+test "an edge can't run backward from the nut's corner" {
+  // The corner is 3.5 mm past the short string's notch, and the frets are 2.08 mm apart.
+  text = parallel("600", "auto", "660", "bridge-spacing 10").replace("equal 12", "equal 200")
+  expect neck_of(text.replace("frets 12", "frets 1")) fails NeckError.edge_too_splayed
+  expect neck_of(text.replace("frets 12", "frets 2")) succeeds
+}

@@ -2,6 +2,7 @@
 import unicode
 import ./board { Board, crown_width, slot_for }
 import ./design { Design }
+import ./neck { Heel }
 import ./units { Cents, fixed, to_float }
 
 pub fn write(design: Design, board: Board) -> Text {
@@ -21,11 +22,13 @@ fn summary(design: Design, board: Board) -> Text {
       "Nut",
       "slants {fixed(neck.nut.degrees(), 1)}°, with {fixed(to_float(neck.gap()), 3)} mm between strings",
     ],
-    [
-      "Bridge",
-      "slants {fixed(neck.bridge.degrees(), 1)}°, with the outer strings {fixed(spread, 2)} mm apart",
-    ],
   ]
+
+  if neck.heel is some(heel) { rows.push(["Heel", describe_heel(heel)]) }
+  rows.push([
+    "Bridge",
+    "slants {fixed(neck.bridge.degrees(), 1)}°, with the outer strings {fixed(spread, 2)} mm apart",
+  ])
 
   crowded = board.crowded_frets().map(number => "{number}").join(", ")
   if not crowded.is_empty() {
@@ -34,6 +37,11 @@ fn summary(design: Design, board: Board) -> Text {
 
   // A table makes any control characters in the title harmless.
   unicode.format_table([[design.title]], []) + "\n" + unicode.format_table(rows, [])
+}
+
+fn describe_heel(heel: Heel) -> Text {
+  margins = [heel.first, heel.last].map(point => fixed(to_float(point.margin), 2)).join(" and ")
+  "{fixed(heel.last.at.y - heel.first.at.y, 2)} mm wide, with margins of {margins} mm"
 }
 
 fn strings(board: Board) -> Text {

@@ -21,6 +21,23 @@ pub fn parallel(first: Str, middle: Str, last: Str, more: Str = "") -> Text {
     """
 }
 
+// Its margins shrink from 3 mm at the nut to 2.46 mm at the heel.
+pub const replacement_neck: Str = """
+  title Replacement neck
+  string 25in 0.010in
+  string auto 0.013in
+  string auto 0.017in
+  string auto 0.026in
+  string auto 0.036in
+  string 25.5in 0.046in
+  nut-width 43.9
+  heel-width 56
+  equal 12
+  frets 22
+  bridge-spacing 11.1
+
+  """
+
 // Partch's 43 notes, whose steps are from 14 to 39 cents.
 pub const partch_guitar: Str = """
   title Partch guitar

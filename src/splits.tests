@@ -196,7 +196,7 @@ test "no playable split of an example's fret has fewer pieces, or as many and le
 test "no playable split of any fret has fewer pieces, or as many and less error" (
   made: Instrument,
 ) {
-  expect_best_frets(made.design_text())
+  expect_best_frets(made.each_design_text())
 }
 
 test "no playable split of a fret in Partch's scale has fewer pieces, or as many and less error" {
@@ -207,7 +207,8 @@ test "no playable split is better where close frets hold each other's wires back
   made: Instrument,
   steps: [Small; 3],
 ) {
-  expect_best_frets(each(made.dense_design_text(steps), made.uneven_design_text(steps)))
+  uneven = made.uneven_design_text(steps)
+  expect_best_frets(each(made.dense_design_text(steps), uneven, made.spaced(uneven)))
 }
 
 test "two strings' leeways may miss each other, or overlap, by a few picometers" {

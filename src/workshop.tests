@@ -17,7 +17,7 @@ const default_overhang = 10.0
 // All that the maker is given.
 data Printout { board: Text, nut: Text, bridge: Text, report: Text }
 
-fn print(made: Instrument) -> Printout { print_design(made.design_text()) }
+fn print(made: Instrument) -> Printout { print_design(made.each_design_text()) }
 
 fn print_design(text: Str) -> Printout {
   plan = design.read(text)
@@ -100,7 +100,7 @@ test "a neck that's cut on the lines plays each note once, as the report says" (
 test "the outer strings keep their margins at the last fret, however they're tuned" (
   made: Instrument,
 ) {
-  printed = print(made)
+  printed = print_design(made.design_text())
   corners = printed.corners()
   (i, outward, edge) = each(
     (0, -1.0, [corners[0], corners[1]]),
@@ -114,6 +114,41 @@ test "the outer strings keep their margins at the last fret, however they're tun
   // The board's edge runs beside the string all the way.
   beside = edge.map(corner => corner.y - y_on(nut, saddle, corner.x))
   expect beside[0].is_near(beside[1], 3e-4)
+}
+
+test "saddles are at the bridge's spacing, centered between the outer notches" (made: Instrument) {
+  printed = print_design(made.spaced(made.design_text()))
+  (nuts, saddles, last) = (printed.nuts(), printed.saddles(), made.string_count() - 1)
+  for i in 1..=last {
+    expect (saddles[i].y - saddles[i - 1].y).is_near(made.bridge_spacing(), 2e-4)
+  }
+
+  expect middle(saddles[0], saddles[last]).y.is_near(middle(nuts[0], nuts[last]).y, 2e-4)
+}
+
+test "with a bridge's spacing, the heel has its margins or its width, as the report says" (
+  made: Instrument,
+) {
+  width: F64? = each(none, made.roomy_heel_width())
+  printed = print_design(made.spaced(made.design_text(), width))
+  corners = printed.corners()
+  var reaches = List<F64>(), margins = List<F64>()
+  for (i, outward, from, to) in [(0, -1.0, 0, 1), (made.string_count() - 1, 1.0, 3, 2)] {
+    string = [printed.saddles()[i], printed.nuts()[i]]
+    ideal = along(string, 1.0 / made.interval(i, made.fret_count()))
+    reach = outward * y_on(corners[from], corners[to], ideal.x)
+    reaches.push(reach)
+    margins.push(reach - outward * ideal.y - made.thickness(i) / 2.0)
+  }
+
+  match width {
+    some(given) => expect reaches.all(reach => reach.is_near(given / 2.0, 2e-4))
+    none => expect margins.all(margin => margin.is_near(default_margin, 2e-4))
+  }
+
+  for at, measured in [reaches.sum(), margins[0], margins[1]] {
+    expect printed.summary("Heel")[at].is_near(measured, 0.0053)
+  }
 }
 
 test "a slot ends at the edge of the board, or in the middle of a gap" (made: Instrument) {
@@ -337,7 +372,14 @@ test "no slot touches the nut, or another under the same string" (
   made: Instrument,
   steps: [Small; 3],
 ) {
-  text = each(made.design_text(), made.dense_design_text(steps), made.uneven_design_text(steps))
+  (plain, uneven) = (made.design_text(), made.uneven_design_text(steps))
+  text = each(
+    plain,
+    made.dense_design_text(steps),
+    uneven,
+    made.spaced(plain, made.roomy_heel_width()),
+    made.spaced(uneven),
+  )
   print_design(text).expect_slots_apart()
 }
 
