@@ -1,6 +1,7 @@
 // A whole fretboard: the neck's strings, a fret for each note, and the wire that they take.
 part proofs/board
 
+import ./bridge { Bridge }
 import ./design { Design }
 import ./fit { Target }
 import ./fret { Fret, Piece }
@@ -17,7 +18,7 @@ const saddle_clearance = 1.0
 pub const crown_width = 2.0
 
 // `frets[0]` is the first fret, and `end` is where the board stops.
-pub data Board { neck: Neck, frets: List<Fret>, end: Line }
+pub data Board { neck: Neck, frets: List<Fret>, end: Line, bridge: Bridge }
 
 pub table BoardError | message: Str {
   reaches_saddle     | "the board would reach a saddle: use fewer frets, less overhang or closer lengths"
@@ -45,10 +46,12 @@ pub fn build(design: Design) -> Board {
   // The strings are on the board at the nut, so only an edge that closes in on one can cross it.
   if neck.heel is not none and neck.hangs_over_at(end) { fail BoardError.hangs_over }
 
+  placed = bridge.place(design, neck)
+
   // This is last, since any other reason to refuse a design comes first.
   if strips.any(strip => strip.places_meet()) { fail BoardError.slots_cross }
   proof wires_keep_order(design, neck, strips, frets)
-  Board { neck, frets, end }
+  Board { neck, frets, end, bridge: placed }
 }
 
 // Each string has one stop at this fret, within the tolerance of its note. It has one wire under

@@ -1,5 +1,6 @@
 // The template for the bridge: a cross at each saddle, and the end of the board to line it up by.
 import ./board { Board }
+import ./bridge { Bridge }
 import ./plane { Point }
 import ./sheet { Sheet, text_size }
 import ./units { fixed, to_float }
@@ -11,8 +12,8 @@ pub fn draw(title: Str, board: Board) -> Text {
   sheet.line(:outline, first_corner, last_corner)
 
   arm = min(3.0, neck.least_spacing() / 3.0)
-  for string in neck.strings {
-    saddle = string.saddle()
+  for i, string in neck.strings {
+    saddle = board.bridge.saddles[i].at
     sheet.line(:string, string.path.meet(board.end), saddle)
     sheet.line(:saddle, saddle.moved(-arm, 0.0), saddle.moved(arm, 0.0))
     sheet.line(:saddle, saddle.moved(0.0, -arm), saddle.moved(0.0, arm))
@@ -22,17 +23,29 @@ pub fn draw(title: Str, board: Board) -> Text {
   sheet.line(:guide, board.end.at(0.0).moved(-5.0, 0.0), Point { x: labels_x - 3.0, y: 0.0 })
   size = min(text_size, neck.least_spacing())
   for i, string in neck.strings {
-    at = Point { x: labels_x, y: string.saddle().y }
-    sheet.label(at, "{i + 1}: {fixed(to_float(string.length), 2)} mm", size)
+    saddle = board.bridge.saddles[i]
+    var text = "{i + 1}: {fixed(to_float(string.length), 2)} mm"
+    if saddle.setback > 0 {
+      text.add(" + {fixed(to_float(saddle.setback), 2)} mm setback")
+    }
+
+    sheet.label(Point { x: labels_x, y: saddle.at.y }, text, size)
   }
 
   sheet.label(
     sheet.below(8.0),
     "Lay the left line on the end of the board, and match the center lines.",
   )
-  sheet.label(
-    sheet.below(3.0),
-    "Each cross is its string's length from the nut, with no compensation.",
-  )
+  for caption in captions(board.bridge) { sheet.label(sheet.below(3.0), caption) }
   sheet.finish("{title}: bridge")
+}
+
+fn captions(bridge: Bridge) -> List<Text> {
+  compensation = if bridge.saddles.any(saddle => saddle.setback > 0) {
+    "and then its setback, parallel to the center line"
+  } else {
+    "with no compensation"
+  }
+
+  ["Each cross is its string's length from the nut, {compensation}."]
 }

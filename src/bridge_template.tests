@@ -16,3 +16,11 @@ test "each saddle is marked at its own length, beyond the end of the board" {
   expect paths(svg, ["outline"]) == [[Point { x: 310.75, y: -13.5 }, Point { x: 310.75, y: 13.5 }]]
   expect svg.contains("2: 601.00 mm")
 }
+
+test "labels and captions mention compensation only where there is some" {
+  plain = parallel("600", "601", "600")
+  svg = draw("Test", board.build(design.read(plain.replace("601 1", "601 1 setback 2.5"))))
+  expect svg.contains(">1: 600.00 mm<") and svg.contains(">2: 601.00 mm + 2.50 mm setback<")
+  expect svg.contains("and then its setback") and not svg.contains("no compensation")
+  expect draw("Test", board.build(design.read(plain))).contains("nut, with no compensation.<")
+}

@@ -1,11 +1,12 @@
 // Reads a design file, which has one setting on each line. README.md lists the settings.
 import ./scale { Scale }
-import ./units { Cents, Length, Tolerance }
+import ./units { Cents, Length, Setback, Tolerance }
 
 pub data StringPlan {
   length: Length?,  // With none, its saddle is in line with those of the outer strings.
   thickness: Length,
   open: u32 = 0,  // The degree of the scale that it's tuned to.
+  setback: Setback? = none,
 }
 
 pub type FretCount = u32 where it >= 1
@@ -26,6 +27,10 @@ pub data Design {
   where strings.size >= 2
     and has_outer_lengths(strings)
     and (heel_width is not none or bridge_spacing is not none)
+
+pub fn Design.has_bridge_settings(self) -> Bool {
+  @bridge_spacing is not none or @strings.any(plan => plan.setback is not none)
+}
 
 // `line` is none if no one line is at fault.
 pub data Mistake { line: Int? = none, message: Text }
@@ -124,14 +129,22 @@ fn only(name: Str, values: [Str]) -> Str {
 }
 
 fn read_string(values: [Str]) -> StringPlan {
-  open = match values {
-    [_, _] => 0
-    [_, _, "open", degree] => read_count(degree)
-    else => fail mistake("expected 'string LENGTH THICKNESS', and perhaps 'open DEGREE'")
+  var open: u32 = 0, setback: Setback? = none
+  match values {
+    [_, _] => {}
+    [_, _, "open", degree] => open = read_count(degree)
+    [_, _, "setback", distance] => setback = read_setback(distance)
+    [_, _, "open", degree, "setback", distance] | [_, _, "setback", distance, "open", degree] => {
+      open = read_count(degree)
+      setback = read_setback(distance)
+    }
+    else => fail mistake(
+      "expected 'string LENGTH THICKNESS', and perhaps 'open DEGREE' and 'setback LENGTH'"
+    )
   }
 
   length: Length? = if values[0] == "auto" { none } else { read_length(values[0]) }
-  StringPlan { length, thickness: read_length(values[1]), open }
+  StringPlan { length, thickness: read_length(values[1]), open, setback }
 }
 
 fn read_equal(values: [Str]) -> Scale {
@@ -157,6 +170,12 @@ fn read_note(word: Str) -> F64 {
 fn read_length(word: Str) -> Length {
   units.read_length(word) else fail mistake(
     "'{word}' isn't a length above 0 and up to 100 m, with up to six decimals, such as 647.7 or 25.5in"
+  )
+}
+
+fn read_setback(word: Str) -> Setback {
+  units.read_setback(word) else fail mistake(
+    "'{word}' isn't a setback from 0 to 100 m, with up to six decimals, such as 2.5 or 0.1in"
   )
 }
 

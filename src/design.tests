@@ -96,3 +96,21 @@ test "a bridge's spacing makes the heel's width optional" {
   expect complaint(spaced + "bridge-spacing 10") == "8: bridge-spacing is given twice"
   expect complaint("bridge-spacing 0").starts_with("1: '0' isn't a length")
 }
+
+test "a setback may come before or after the open note, and may be zero" {
+  options = each("open 4 setback 0.1in", "setback 2.54 open 4")
+  expect read(least + "string 700 1 {options}").strings[2]
+    == StringPlan { length: 700, thickness: 1, open: 4, setback: 2.54 }
+  expect read(least + "string 700 1 setback 0in").has_bridge_settings()
+  expect not read(least).has_bridge_settings()
+}
+
+test "a bad setback is refused" {
+  for word in ["-0.1", "auto", "100001", "1.0000001"] {
+    expect complaint("string 600 1 setback {word}").starts_with("1: '{word}' isn't a setback")
+  }
+
+  for options in ["setback", "setback 1 setback 1", "open 1 open 1", "setback 1 open"] {
+    expect complaint("string 600 1 {options}").starts_with("1: expected 'string")
+  }
+}

@@ -18,7 +18,7 @@ pub fn Tuning.frequency(self, degree: Int) -> F64 {
 pub type Small = Int where 0 <= it <= 12
 
 // `bend` is in half millimeters from an even fan.
-pub data Strung { bend: Small, gauge: Small, open: Small }
+pub data Strung { bend: Small, gauge: Small, open: Small, setback: Small }
 
 pub data Instrument {
   strings: [Strung; 8],
@@ -38,6 +38,7 @@ pub fn Instrument.nut_width(self) -> F64 { F64(7 * @string_count() + 3) }
 pub fn Instrument.heel_width(self) -> F64 { F64(9 * @string_count() + 3) }
 pub fn Instrument.bridge_spacing(self) -> F64 { 6.0 + F64(@spacing) / 2.0 }
 pub fn Instrument.thickness(self, i: Int) -> F64 { F64(2 + @strings[i].gauge) / 10.0 }
+pub fn Instrument.setback(self, i: Int) -> F64 { F64(@strings[i].setback) / 2.0 }
 
 // The ratio of a fret's note on string i to the open string.
 pub fn Instrument.interval(self, i: Int, fret: Int) -> F64 {
@@ -78,6 +79,16 @@ pub fn Instrument.roomy_heel_width(self) -> F64 {
 pub fn Instrument.spaced(self, design: Str, heel_width: F64? = none) -> Text {
   heel = if heel_width is some(width) { "heel-width {width}\n" } else { "" }
   design.replace("heel-width", "# heel-width") + "\nbridge-spacing {@bridge_spacing()}\n{heel}"
+}
+
+// Adds its setbacks to one of this instrument's designs, which all begin with their strings.
+pub fn Instrument.compensated(self, design: Str) -> Text {
+  var text = ""
+  for i, line in design.lines() {
+    text.add(if i < @string_count() { "{line} setback {@setback(i)}\n" } else { "{line}\n" })
+  }
+
+  text
 }
 
 // The instrument with each way of laying out its strings and edges.

@@ -42,6 +42,34 @@ test "the whole report for a board with one straight fret and one that's split" 
   })
 }
 
+const replacement_neck_report: Str = embed "reports/replacement-neck.txt"
+const setback_alone_report: Str = embed "reports/setback-alone.txt"
+
+fn expect_report(input: Str, stdout: Str) {
+  with_tool(() => {
+    expect run_command("- --out templates", input: input) == CommandResult { stdout }
+  })
+}
+
+test "the whole report for a neck with a given heel and bridge spacing" with scenarios {
+  expect_report(replacement_neck, replacement_neck_report)
+}
+
+test "the whole report for setbacks alone" with scenarios {
+  input = """
+    title Setback alone
+    string 660 0.012in open 4 setback 1.5
+    string auto 0.014in setback 0 open 4
+    string auto 0.016in
+    string 690 0.024in setback 3.25
+    nut-width 33
+    heel-width 40
+    notes 9/8 5/4 4/3 3/2 5/3 15/8 2/1
+    frets 7
+    """
+  expect_report(input, setback_alone_report)
+}
+
 test "crowded frets get a warning" with scenarios {
   input = parallel("600", "600", "600").replace("equal 12", "equal 201")
   with_tool(() => {

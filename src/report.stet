@@ -1,4 +1,5 @@
-// The printed report: the strings, each fret's wire and pitch errors, and where it goes.
+// The printed report: the strings, their saddles, each fret's wire and pitch errors, and where it
+// goes.
 import unicode
 import ./board { Board, crown_width, slot_for }
 import ./design { Design }
@@ -6,7 +7,11 @@ import ./neck { Heel }
 import ./units { Cents, fixed, to_float }
 
 pub fn write(design: Design, board: Board) -> Text {
-  [summary(design, board), strings(board), wires(board), positions(board)].join("\n")
+  var sections: List<Text> = [summary(design, board), strings(board)]
+  if design.has_bridge_settings() { sections.push(saddles(board)) }
+  sections.push(wires(board))
+  sections.push(positions(board))
+  sections.join("\n")
 }
 
 fn summary(design: Design, board: Board) -> Text {
@@ -59,6 +64,20 @@ fn strings(board: Board) -> Text {
     "Strings, in mm. A notch's center is measured square from string 1's edge of the nut.",
     rows,
   )
+}
+
+fn saddles(board: Board) -> Text {
+  var rows: List<List<Text>> = [["string", "setback", "along", "across"]]
+  for i, saddle in board.bridge.saddles {
+    rows.push([
+      "{i + 1}",
+      fixed(to_float(saddle.setback), 2),
+      fixed(saddle.at.x - board.neck.nut.x, 2),
+      fixed(saddle.at.y, 2),
+    ])
+  }
+
+  section("Saddles, in mm. Along and across are measured from the middle of the nut.", rows)
 }
 
 fn wires(board: Board) -> Text {

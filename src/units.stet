@@ -6,6 +6,9 @@ pub type Mm = Decimal(6)
 // A length that a design may give. Up to 100 m, the float geometry is still good to a nanometer.
 pub type Length = Mm where 0 < it <= 100_000
 
+// How far a saddle is moved back, to make up for its string's stiffness.
+pub type Setback = Mm where 0 <= it <= 100_000
+
 // Hundredths of an equal-tempered semitone.
 pub type Cents = Decimal(3)
 pub type Tolerance = Cents where it >= 0
@@ -13,14 +16,18 @@ pub type Tolerance = Cents where it >= 0
 pub const cents_per_octave = 1200.0
 const mm_per_inch: Mm = 25.4
 
+pub fn read_length(word: Str) -> Length? { Length.of(try read_mm(word)) }
+
+pub fn read_setback(word: Str) -> Setback? { Setback.of(try read_mm(word)) }
+
 // Reads "648", "648mm" or "25.5in".
-pub fn read_length(word: Str) -> Length? {
+fn read_mm(word: Str) -> Mm? {
   if word.strip_suffix("in") is some(digits) {
     inches = try Mm.read(digits)
-    return Length.of(try inches.mul(mm_per_inch, :half_even))
+    return inches.mul(mm_per_inch, :half_even)
   }
 
-  Length.of(try Mm.read(word.trim_suffix("mm")))
+  Mm.read(word.trim_suffix("mm"))
 }
 
 pub fn to_float<D: Decimal>(value: D) -> F64 { F64(value.units) / F64(10).powi(D.places) }

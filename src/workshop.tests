@@ -233,6 +233,33 @@ test "the bridge's template lines up with the board, and has a cross at each sad
   }
 }
 
+fn Printout.crosses(self) -> List<Point> {
+  paths(@bridge, ["saddle"]).chunks(2).map(arms => Point { x: arms[1][0].x, y: arms[0][0].y })
+}
+
+test "a setback moves its cross along the neck, and changes nothing else" (made: Instrument) {
+  text = made.each_design_text()
+  (before, after) = (print_design(text), print_design(made.compensated(text)))
+  expect after.board == before.board and after.nut == before.nut
+
+  others = [before, after].map(printed => {
+    printed.report.split_text("\n\n").filter(part => not part.starts_with("Saddles")).join("")
+  })
+
+  expect others[0] == others[1]
+
+  origin = middle(after.corners()[0], after.corners()[3])
+  for i, saddle in before.saddles() {
+    cross = after.crosses()[i]
+    expect cross.distance_to(saddle.moved(made.setback(i), 0.0)) < 2e-4
+
+    row = after.rows("Saddles")[i]
+    expect number(row[1]) == made.setback(i)
+    expect number(row[2]).is_near(cross.x - origin.x, 0.0052)
+    expect number(row[3]).is_near(cross.y - origin.y, 0.0052)
+  }
+}
+
 test "each template labels each string beside it, with the sizes that are drawn" (
   made: Instrument,
 ) {
