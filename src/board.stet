@@ -1,7 +1,7 @@
 // A whole fretboard: the neck's strings, a fret for each note, and the wire that they take.
 part proofs/board
 
-import ./bridge { Bridge }
+import ./bridge { Bridge, Saddle }
 import ./design { Design }
 import ./fit { Target }
 import ./fret { Fret, Piece }
@@ -11,7 +11,7 @@ import ./plane { Line, Point, Segment }
 import ./scale { Scale }
 import ./units { Length, Mm, to_float }
 
-// The least room between the end of the board and a saddle, in millimeters.
+// The least room between the end of the board and a saddle or its front stop, in millimeters.
 const saddle_clearance = 1.0
 
 // The width of ordinary fret wire, in millimeters.
@@ -23,6 +23,7 @@ pub data Board { neck: Neck, frets: List<Fret>, end: Line, bridge: Bridge }
 pub table BoardError | message: Str {
   reaches_saddle     | "the board would reach a saddle: use fewer frets, less overhang or closer lengths"
   hangs_over         | "an outer string would hang over the edge of the board: raise heel-width or margin, or use less overhang"
+  reaches_front_stop | "the board would reach a saddle's front stop: use fewer frets, less overhang or less bridge-travel"
   slots_cross        | "frets would cross each other or the nut, even if split: use less margin or closer lengths"
 }
 
@@ -47,6 +48,9 @@ pub fn build(design: Design) -> Board {
   if neck.heel is not none and neck.hangs_over_at(end) { fail BoardError.hangs_over }
 
   placed = bridge.place(design, neck)
+  if placed.saddles.any(saddle => reaches_front_stop(end, saddle)) {
+    fail BoardError.reaches_front_stop
+  }
 
   // This is last, since any other reason to refuse a design comes first.
   if strips.any(strip => strip.places_meet()) { fail BoardError.slots_cross }
@@ -184,6 +188,13 @@ fn end_line(design: Design, neck: Neck, frets: [Fret]) -> Line {
 
 fn reaches_saddle(end: Line, string: String) -> Bool {
   to_float(string.length) - string.path.distance_to(end) < saddle_clearance
+}
+
+fn reaches_front_stop(end: Line, saddle: Saddle) -> Bool {
+  stop = saddle.travel()?.start else return false
+
+  // Round to the nanometer, so that float error can't decide a tie.
+  to_float(units.to_mm(stop.x - end.at(stop.y).x)) < saddle_clearance
 }
 
 // The board's outline, starting at the nut on the first string's side.

@@ -263,3 +263,15 @@ test "a heel that's narrower than the strings is refused for its edges" {
   width = each("20.9", "10", "0.000001")
   expect board_of(text.replace("heel-width 27", "heel-width {width}")) fails BoardError.hangs_over
 }
+
+test "a front stop may be just 1 mm past the end of the board, along the neck" {
+  // The short string's saddle is 290 mm past the board, and its setback takes the stops with it.
+  (first, last) = each(("600", "640"), ("640", "600"))
+  text = parallel(first, "auto", last).replace("600 1", "600 1 setback 0.1")
+  expect board_of(text + "bridge-travel 578.2") succeeds
+  expect board_of(text + "bridge-travel 578.20001") fails BoardError.reaches_front_stop
+}
+
+test "reaching a front stop comes before crossing, as a reason to refuse a design" {
+  expect board_of(steep_fan(30.0) + "bridge-travel 1000") fails BoardError.reaches_front_stop
+}

@@ -1,4 +1,5 @@
-// The template for the bridge: a cross at each saddle, and the end of the board to line it up by.
+// The template for the bridge: a cross at each saddle, its travel, and the end of the board to line
+// it up by.
 import ./board { Board }
 import ./bridge { Bridge }
 import ./plane { Point }
@@ -10,6 +11,10 @@ pub fn draw(title: Str, board: Board) -> Text {
   [_, first_corner, last_corner, _] = board.corners()
   var sheet = Sheet(first_corner)
   sheet.line(:outline, first_corner, last_corner)
+
+  for saddle in board.bridge.saddles {
+    if saddle.travel() is some(travel) { sheet.line(:travel, travel.start, travel.end) }
+  }
 
   arm = min(3.0, neck.least_spacing() / 3.0)
   for i, string in neck.strings {
@@ -47,5 +52,10 @@ fn captions(bridge: Bridge) -> List<Text> {
     "with no compensation"
   }
 
-  ["Each cross is its string's length from the nut, {compensation}."]
+  var lines: List<Text> = ["Each cross is its string's length from the nut, {compensation}."]
+  if bridge.saddles.any(saddle => saddle.room is not none) {
+    lines.push("Each thick green bar is a saddle's travel, from stop to stop.")
+  }
+
+  lines
 }

@@ -23,13 +23,16 @@ pub data Design {
   perpendicular: u32?,
   tolerance: Tolerance,
   bridge_spacing: Length?,
+  bridge_travel: Length?,
 }
   where strings.size >= 2
     and has_outer_lengths(strings)
     and (heel_width is not none or bridge_spacing is not none)
 
 pub fn Design.has_bridge_settings(self) -> Bool {
-  @bridge_spacing is not none or @strings.any(plan => plan.setback is not none)
+  @bridge_spacing is not none
+    or @bridge_travel is not none
+    or @strings.any(plan => plan.setback is not none)
 }
 
 // `line` is none if no one line is at fault.
@@ -52,6 +55,7 @@ type Draft {
   perpendicular: u32? = none,
   tolerance: Tolerance? = none,
   bridge_spacing: Length? = none,
+  bridge_travel: Length? = none,
 }
 
 pub fn read(text: Str) -> Design {
@@ -82,6 +86,7 @@ fn Draft.set(edit self, name: Str, values: [Str]) {
     "perpendicular" => set_once(edit @perpendicular, name, read_count(only(name, values)))
     "tolerance" => set_once(edit @tolerance, name, read_tolerance(only(name, values)))
     "bridge-spacing" => set_once(edit @bridge_spacing, name, read_length(only(name, values)))
+    "bridge-travel" => set_once(edit @bridge_travel, name, read_length(only(name, values)))
     else => fail mistake("'{name}' isn't a setting")
   }
 }
@@ -107,6 +112,7 @@ fn Draft.finish(self) -> Design {
     overhang: @overhang else 10,
     tolerance: @tolerance else 2,
     bridge_spacing: @bridge_spacing,
+    bridge_travel: @bridge_travel,
   }
 
   // Any more, and a fret could be nearer to the next note than to its own, or pass the next fret.

@@ -114,3 +114,9 @@ test "a bad setback is refused" {
     expect complaint("string 600 1 {options}").starts_with("1: expected 'string")
   }
 }
+
+test "a bridge's travel needs no other setting" {
+  expect read(least + "bridge-travel 0.5in").bridge_travel == 12.7
+  expect read(least + "bridge-travel 8").has_bridge_settings()
+  expect complaint("bridge-travel 0").starts_with("1: '0' isn't a length")
+}

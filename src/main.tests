@@ -43,6 +43,7 @@ test "the whole report for a board with one straight fret and one that's split" 
 }
 
 const replacement_neck_report: Str = embed "reports/replacement-neck.txt"
+const separate_units_report: Str = embed "reports/separate-units.txt"
 const setback_alone_report: Str = embed "reports/setback-alone.txt"
 
 fn expect_report(input: Str, stdout: Str) {
@@ -68,6 +69,25 @@ test "the whole report for setbacks alone" with scenarios {
     frets 7
     """
   expect_report(input, setback_alone_report)
+}
+
+test "the whole report for a bass on separate units" with scenarios {
+  input = """
+    title Bass on separate units
+    string 34in 0.040in setback 2
+    string 34.75in 0.060in setback 3.5
+    string 35.5in 0.080in setback 0.2in
+    string 36.3in 0.100in setback 6
+    string 37in 0.128in setback 8
+    nut-width 45.5
+    equal 12
+    frets 11
+    perpendicular 7
+    tolerance 1.5
+    bridge-spacing 19
+    bridge-travel 15
+    """
+  expect_report(input, separate_units_report)
 }
 
 test "crowded frets get a warning" with scenarios {
@@ -114,6 +134,22 @@ test "a bridge that's too wide for the heel is refused" with scenarios {
   expect_refused(
     replacement_neck.replace("43.9", "43").replace("11.1", "12.5") + "overhang 25",
     "an outer string would hang over the edge of the board: raise heel-width or margin, or use less overhang",
+  )
+}
+
+test "a saddle that could slide onto the board is refused" with scenarios {
+  input = """
+    string 330 0.3
+    string 350 0.8
+    nut-width 20
+    equal 12
+    frets 48
+    bridge-spacing 18
+    bridge-travel 20
+    """
+  expect_refused(
+    input,
+    "the board would reach a saddle's front stop: use fewer frets, less overhang or less bridge-travel",
   )
 }
 

@@ -8,7 +8,7 @@ import ./units { Cents, fixed, to_float }
 
 pub fn write(design: Design, board: Board) -> Text {
   var sections: List<Text> = [summary(design, board), strings(board)]
-  if design.has_bridge_settings() { sections.push(saddles(board)) }
+  if design.has_bridge_settings() { sections.push(saddles(design, board)) }
   sections.push(wires(board))
   sections.push(positions(board))
   sections.join("\n")
@@ -66,15 +66,22 @@ fn strings(board: Board) -> Text {
   )
 }
 
-fn saddles(board: Board) -> Text {
+fn saddles(design: Design, board: Board) -> Text {
   var rows: List<List<Text>> = [["string", "setback", "along", "across"]]
+  if design.bridge_travel is not none { rows[0] += ["forward", "back"] }
   for i, saddle in board.bridge.saddles {
-    rows.push([
+    var row: List<Text> = [
       "{i + 1}",
       fixed(to_float(saddle.setback), 2),
       fixed(saddle.at.x - board.neck.nut.x, 2),
       fixed(saddle.at.y, 2),
-    ])
+    ]
+
+    if saddle.room is some(room) {
+      row += [room.forward, room.back].map(mm => fixed(to_float(mm), 2))
+    }
+
+    rows.push(row)
   }
 
   section("Saddles, in mm. Along and across are measured from the middle of the nut.", rows)

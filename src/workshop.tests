@@ -260,6 +260,27 @@ test "a setback moves its cross along the neck, and changes nothing else" (made:
   }
 }
 
+// Each saddle's bar is as long as its travel, and holds its cross where the report says.
+fn Printout.expect_travel(self, travel: F64) {
+  (bars, crosses) = (paths(@bridge, ["travel"]), @crosses())
+  expect bars.size == crosses.size and @bridge.contains("travel, from stop to stop")
+  for i, cross in crosses {
+    expect bars[i].all(stop => stop.y == cross.y)
+
+    (forward, back) = (cross.x - bars[i][0].x, bars[i][1].x - cross.x)
+    expect forward >= 0.0 and back >= 0.0 and (forward + back).is_near(travel, 2e-4)
+
+    row = @rows("Saddles")[i]
+    expect number(row[4]).is_near(forward, 0.0052) and number(row[5]).is_near(back, 0.0052)
+  }
+}
+
+test "a separate unit has its saddle in the middle of its travel" (made: Instrument) {
+  printed = print_design(made.compensated(made.each_design_text()) + "bridge-travel 15")
+  printed.expect_travel(15.0)
+  expect printed.rows("Saddles").all(row => row[4] == "7.50" and row[5] == "7.50")
+}
+
 test "each template labels each string beside it, with the sizes that are drawn" (
   made: Instrument,
 ) {
