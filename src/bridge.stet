@@ -1,8 +1,8 @@
 // Places the saddles, once the strings are laid out. Nothing on the board depends on this.
 import ./design { Design }
 import ./neck { Neck }
-import ./plane { Point, Segment }
-import ./units { Length, Mm, Setback, to_float }
+import ./plane { Line, Point, Segment }
+import ./units { Length, Mm, Setback, fixed, to_float }
 
 // How far a saddle can slide from its cross, toward the nut and away from it.
 pub data Room { forward: Mm, back: Mm }
@@ -19,19 +19,65 @@ pub fn Saddle.travel(self) -> Segment? {
   }
 }
 
-pub data Bridge { saddles: List<Saddle> }
+// A one-piece bridge has its front stops in a straight line.
+pub data Bridge { saddles: List<Saddle>, is_one_piece: Bool }
+
+// The saddles can't all reach their crosses. `needed` is rounded up to 0.1 mm.
+pub data TooLittleTravel { needed: Mm }
+
+pub fn TooLittleTravel.message(self) -> Text {
+  "the saddles can't all reach their places: that needs {fixed(to_float(@needed), 1)} mm of bridge-travel"
+}
 
 pub fn place(design: Design, neck: Neck) -> Bridge {
-  room = design.bridge_travel.map(travel => middle_of(travel))
-  saddles = List.filled_by(neck.strings.size, i => {
+  rooms = rooms_for(design, neck)
+  var saddles = List<Saddle>()
+  for i, string in neck.strings {
     setback = design.strings[i].setback else 0
-    Saddle { at: neck.strings[i].saddle().moved(to_float(setback), 0.0), setback, room }
-  })
+    room = rooms.map(all => all[i])
+    saddles.push(Saddle { at: string.saddle().moved(to_float(setback), 0.0), setback, room })
+  }
 
-  Bridge { saddles }
+  Bridge { saddles, is_one_piece: design.bridge_slant is not none }
+}
+
+fn rooms_for(design: Design, neck: Neck) -> List<Room>? {
+  travel = try design.bridge_travel
+  match design.bridge_slant {
+    some(slant) =>
+      share_travel(List.filled_by(neck.strings.size, i => offset(design, neck, i, slant)), travel)
+    none => List.filled(neck.strings.size, middle_of(travel))
+  }
 }
 
 fn middle_of(travel: Length) -> Room {
   forward = travel.div(2, :down)
   Room { forward, back: travel - forward }
+}
+
+// How far string i's cross is behind a line at this slant through the first saddle, before setback.
+// It's in whole nanometers, so that float error can't push a saddle past a stop that it sits on.
+fn offset(design: Design, neck: Neck, i: Int, slant: F64) -> Mm {
+  (plan, string) = (design.strings[i], neck.strings[i])
+
+  // An auto string's length was rounded, but its saddle is exactly in line.
+  saddle = if plan.length is none { string.path.meet(neck.bridge) } else { string.saddle() }
+  line = Line.through(neck.strings[0].saddle(), slant)
+  units.to_mm(saddle.x - line.at(saddle.y).x) + (plan.setback else 0)
+}
+
+// Places a line of front stops for crosses that are these distances behind a line parallel to it.
+// The nearest cross gets as much room forward as the furthest gets back.
+fn share_travel(offsets: [Mm], travel: Length) -> List<Room> {
+  nearest = offsets.min() else panic("a bridge has saddles")
+  furthest = offsets.max() else panic("a bridge has saddles")
+  spread = furthest - nearest
+  if spread > travel {
+    fail TooLittleTravel {
+      needed: spread.round(1, :ceiling) else panic("saddles are near each other"),
+    }
+  }
+
+  stops = nearest - (travel - spread).div(2, :down)
+  offsets.map(cross => Room { forward: cross - stops, back: stops + travel - cross })
 }

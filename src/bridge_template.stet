@@ -11,10 +11,7 @@ pub fn draw(title: Str, board: Board) -> Text {
   [_, first_corner, last_corner, _] = board.corners()
   var sheet = Sheet(first_corner)
   sheet.line(:outline, first_corner, last_corner)
-
-  for saddle in board.bridge.saddles {
-    if saddle.travel() is some(travel) { sheet.line(:travel, travel.start, travel.end) }
-  }
+  draw_travel(edit sheet, board.bridge)
 
   arm = min(3.0, neck.least_spacing() / 3.0)
   for i, string in neck.strings {
@@ -45,6 +42,12 @@ pub fn draw(title: Str, board: Board) -> Text {
   sheet.finish("{title}: bridge")
 }
 
+fn draw_travel(edit sheet: Sheet, bridge: Bridge) {
+  bars = bridge.saddles.filter_map(saddle => saddle.travel())
+  for bar in bars { sheet.line(:travel, bar.start, bar.end) }
+  if bridge.is_one_piece { sheet.line(:stops, bars[0].start, bars[bars.size - 1].start) }
+}
+
 fn captions(bridge: Bridge) -> List<Text> {
   compensation = if bridge.saddles.any(saddle => saddle.setback > 0) {
     "and then its setback, parallel to the center line"
@@ -55,6 +58,10 @@ fn captions(bridge: Bridge) -> List<Text> {
   var lines: List<Text> = ["Each cross is its string's length from the nut, {compensation}."]
   if bridge.saddles.any(saddle => saddle.room is not none) {
     lines.push("Each thick green bar is a saddle's travel, from stop to stop.")
+  }
+
+  if bridge.is_one_piece {
+    lines.push("Put the bridge's front stops on the thin green line.")
   }
 
   lines

@@ -2,6 +2,8 @@
 import ./scale { Scale }
 import ./units { Cents, Length, Setback, Tolerance }
 
+const max_slant_degrees = 60.0
+
 pub data StringPlan {
   length: Length?,  // With none, its saddle is in line with those of the outer strings.
   thickness: Length,
@@ -24,10 +26,12 @@ pub data Design {
   tolerance: Tolerance,
   bridge_spacing: Length?,
   bridge_travel: Length?,
+  bridge_slant: F64?,  // Of a one-piece bridge's front stops, as a Line's slant and not in degrees.
 }
   where strings.size >= 2
     and has_outer_lengths(strings)
     and (heel_width is not none or bridge_spacing is not none)
+    and (bridge_slant is none or (bridge_spacing is not none and bridge_travel is not none))
 
 pub fn Design.has_bridge_settings(self) -> Bool {
   @bridge_spacing is not none
@@ -56,6 +60,7 @@ type Draft {
   tolerance: Tolerance? = none,
   bridge_spacing: Length? = none,
   bridge_travel: Length? = none,
+  bridge_slant: F64? = none,
 }
 
 pub fn read(text: Str) -> Design {
@@ -87,6 +92,7 @@ fn Draft.set(edit self, name: Str, values: [Str]) {
     "tolerance" => set_once(edit @tolerance, name, read_tolerance(only(name, values)))
     "bridge-spacing" => set_once(edit @bridge_spacing, name, read_length(only(name, values)))
     "bridge-travel" => set_once(edit @bridge_travel, name, read_length(only(name, values)))
+    "bridge-slant" => set_once(edit @bridge_slant, name, read_slant(only(name, values)))
     else => fail mistake("'{name}' isn't a setting")
   }
 }
@@ -99,6 +105,9 @@ fn Draft.finish(self) -> Design {
 
   nut_width = @nut_width else fail mistake("nut-width is missing")
   if @heel_width is none and @bridge_spacing is none { fail mistake("heel-width is missing") }
+  if @bridge_slant is not none and (@bridge_spacing is none or @bridge_travel is none) {
+    fail mistake("bridge-slant needs both bridge-spacing and bridge-travel")
+  }
 
   design = Design {
     strings: @strings,
@@ -113,6 +122,7 @@ fn Draft.finish(self) -> Design {
     tolerance: @tolerance else 2,
     bridge_spacing: @bridge_spacing,
     bridge_travel: @bridge_travel,
+    bridge_slant: @bridge_slant,
   }
 
   // Any more, and a fret could be nearer to the next note than to its own, or pass the next fret.
@@ -183,6 +193,15 @@ fn read_setback(word: Str) -> Setback {
   units.read_setback(word) else fail mistake(
     "'{word}' isn't a setback from 0 to 100 m, with up to six decimals, such as 2.5 or 0.1in"
   )
+}
+
+fn read_slant(word: Str) -> F64 {
+  is_decimal = not word.bytes.any(byte => byte.is_letter())
+  if is_decimal and word.to_float() is some(degrees) and degrees.abs() <= max_slant_degrees {
+    return degrees.to_radians().tan()
+  }
+
+  fail mistake("'{word}' isn't a slant from -60 to 60 degrees, such as 18 or -12.5")
 }
 
 fn read_count(word: Str) -> u32 {

@@ -120,3 +120,20 @@ test "a bridge's travel needs no other setting" {
   expect read(least + "bridge-travel 8").has_bridge_settings()
   expect complaint("bridge-travel 0").starts_with("1: '0' isn't a length")
 }
+
+test "a bridge's slant is from -60 to 60 degrees" {
+  text = least + "bridge-spacing 10\nbridge-travel 8\nbridge-slant "
+  for word in ["-60", "60.0", "0", "+18", "18.43494882292201"] {
+    expect complaint(text + word) == "accepted"
+  }
+
+  for word in ["60.000001", "-61", "nan", "inf", "1e1", "18in", "-"] {
+    expect complaint(text + word).starts_with("9: '{word}' isn't a slant")
+  }
+}
+
+test "a bridge's slant needs its spacing and its travel" {
+  other = each("", "bridge-spacing 10", "bridge-travel 8")
+  expect complaint(least + "bridge-slant 0\n" + other)
+    == "bridge-slant needs both bridge-spacing and bridge-travel"
+}

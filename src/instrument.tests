@@ -29,6 +29,7 @@ pub data Instrument {
   perpendicular: Small,
   tolerance: Small,
   spacing: Small,
+  slant: Small,
 }
 
 pub fn Instrument.string_count(self) -> Int { 2 + @count % 7 }
@@ -37,6 +38,7 @@ pub fn Instrument.fret_count(self) -> Int { 4 + @extra_frets }
 pub fn Instrument.nut_width(self) -> F64 { F64(7 * @string_count() + 3) }
 pub fn Instrument.heel_width(self) -> F64 { F64(9 * @string_count() + 3) }
 pub fn Instrument.bridge_spacing(self) -> F64 { 6.0 + F64(@spacing) / 2.0 }
+pub fn Instrument.bridge_degrees(self) -> F64 { 7.5 * F64(@slant - 6) }
 pub fn Instrument.thickness(self, i: Int) -> F64 { F64(2 + @strings[i].gauge) / 10.0 }
 pub fn Instrument.setback(self, i: Int) -> F64 { F64(@strings[i].setback) / 2.0 }
 
@@ -91,10 +93,22 @@ pub fn Instrument.compensated(self, design: Str) -> Text {
   text
 }
 
+// On a one-piece bridge, which turns the fan unless the perpendicular fret is kept.
+pub fn Instrument.one_piece_design_text(self, travel: F64, turns_fan: Bool) -> Text {
+  var text = @spaced(@design_text())
+  if turns_fan { text = text.replace("perpendicular", "# perpendicular") }
+  text + "bridge-travel {travel.to_fixed(1)}\nbridge-slant {@bridge_degrees()}\n"
+}
+
 // The instrument with each way of laying out its strings and edges.
 pub fn Instrument.each_design_text(self) -> Text {
   plain = @design_text()
-  each(plain, @spaced(plain), @spaced(plain, @roomy_heel_width()))
+  each(
+    plain,
+    @spaced(plain),
+    @spaced(plain, @roomy_heel_width()),
+    @one_piece_design_text(15.0, turns_fan: true),
+  )
 }
 
 // The same strings, with a scale whose steps are from 2 to 14 cents, or about 0.7 to 5 mm.

@@ -7,6 +7,7 @@ import io
 import system
 import ./board
 import ./board_template
+import ./bridge
 import ./bridge_template
 import ./design
 import ./neck
@@ -98,6 +99,7 @@ fn main() -> u8 {
       design.Mistake { line: none, message } => complain(1, message)
       neck.NeckError(problem) => complain(1, problem.message)
       board.BoardError(problem) => complain(1, problem.message)
+      bridge.TooLittleTravel(problem) => complain(1, problem.message())
       Failure { exit_code, message } => complain(exit_code, message)
     }
   }

@@ -1,7 +1,9 @@
 // These tests run the real main on a simulated machine.
 import tasks
 import server/scenarios { CommandResult, read_file, run_command, write_file }
-import ./samples { fanned_seven, just_guitar, parallel, replacement_neck, steep_fan }
+import ./samples {
+  fanned_seven, just_guitar, left_handed, one_piece_seven, parallel, replacement_neck, steep_fan,
+}
 
 fn with_tool(scene: fn()) {
   scenarios.run(main, autostart: false, files: [("seven", fanned_seven)], scene)
@@ -42,6 +44,8 @@ test "the whole report for a board with one straight fret and one that's split" 
   })
 }
 
+const left_handed_report: Str = embed "reports/left-handed.txt"
+const one_piece_seven_report: Str = embed "reports/one-piece-seven.txt"
 const replacement_neck_report: Str = embed "reports/replacement-neck.txt"
 const separate_units_report: Str = embed "reports/separate-units.txt"
 const setback_alone_report: Str = embed "reports/setback-alone.txt"
@@ -88,6 +92,14 @@ test "the whole report for a bass on separate units" with scenarios {
     bridge-travel 15
     """
   expect_report(input, separate_units_report)
+}
+
+test "the whole report for a fan that's turned to a one-piece bridge" with scenarios {
+  expect_report(one_piece_seven, one_piece_seven_report)
+}
+
+test "the whole report for a one-piece bridge under a fan that stays put" with scenarios {
+  expect_report(left_handed, left_handed_report)
 }
 
 test "crowded frets get a warning" with scenarios {
@@ -150,6 +162,13 @@ test "a saddle that could slide onto the board is refused" with scenarios {
   expect_refused(
     input,
     "the board would reach a saddle's front stop: use fewer frets, less overhang or less bridge-travel",
+  )
+}
+
+test "a bridge with too little travel is refused, with the travel that's needed" with scenarios {
+  expect_refused(
+    left_handed.replace("travel 9", "travel 8"),
+    "the saddles can't all reach their places: that needs 8.6 mm of bridge-travel",
   )
 }
 

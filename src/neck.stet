@@ -6,7 +6,7 @@ import ./nut { Notch }
 import ./plane { Line, Point, Ray }
 import ./units { Length, Mm, to_float }
 
-// With no perpendicular fret in the design, the fan is square where a pure fifth is stopped.
+// With no perpendicular fret or bridge slant, the fan is square where a pure fifth is stopped.
 const fifth_share = 2.0 / 3.0
 
 // A fret may always lean this far, however square the nut and the bridge are.
@@ -143,10 +143,9 @@ fn outer_ends(design: Design, notches: [Notch], i: Int, side: F64) -> (Point, Po
     none => splay_to_heel(design, plan, nut_y, side)
   }
 
-  // The perpendicular fret is at x = 0.
   run = run_along(plan.length else panic("a design's outer strings have lengths"), splay)
-  saddle_x = run * perpendicular_share(design)
-  (Point { x: saddle_x - run, y: nut_y }, Point { x: saddle_x, y: nut_y + splay })
+  saddle = outer_saddle(design, run, nut_y + splay)
+  (Point { x: saddle.x - run, y: nut_y }, saddle)
 }
 
 // Both outer strings splay equally, which centers the saddles between their notches.
@@ -169,9 +168,16 @@ fn run_along(string_length: Length, splay: F64) -> F64 {
   (length * length - splay * splay).sqrt()
 }
 
-fn perpendicular_share(design: Design) -> F64 {
-  fret = design.perpendicular else return fifth_share
-  design.scale.sounding_share(0, fret)
+// Turns the fan, by sliding an outer string along the neck. The perpendicular fret is at x = 0, or
+// else the middle of the bridge is, if its slant sets the fan.
+fn outer_saddle(design: Design, run: F64, y: F64) -> Point {
+  x = match (design.perpendicular, design.bridge_slant) {
+    (some(fret), _) => run * design.scale.sounding_share(0, fret)
+    (none, some(slant)) => slant * y
+    (none, none) => run * fifth_share
+  }
+
+  Point { x, y }
 }
 
 // An odd length moves a saddle along its string, but a bridge's spacing holds it at the same y.

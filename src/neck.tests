@@ -252,3 +252,10 @@ test "an edge can't run backward from the nut's corner" {
   expect neck_of(text.replace("frets 12", "frets 1")) fails NeckError.edge_too_splayed
   expect neck_of(text.replace("frets 12", "frets 2")) succeeds
 }
+
+test "a bridge's slant turns the fan, unless a fret is perpendicular" {
+  text = parallel("600", "auto", "640", "bridge-spacing 10\nbridge-travel 8\nbridge-slant -45\n")
+  neck = neck_of(text)
+  expect neck.bridge.slant.is_near(-1.0, 1e-9) and neck.nut.slant.is_near(-3.0, 1e-9)
+  expect neck_of(text + "perpendicular 12").bridge.slant.is_near(1.0, 1e-9)
+}

@@ -6,6 +6,7 @@ import ./units { Length }
 
 pub const fanned_seven: Str = embed "../examples/fanned-seven.txt"
 pub const just_guitar: Str = embed "../examples/just-guitar.txt"
+pub const one_piece_seven: Str = embed "../examples/one-piece-seven.txt"
 
 // Three parallel strings, 10 mm apart, whose positions can be worked out by hand.
 pub fn parallel(first: Str, middle: Str, last: Str, more: Str = "") -> Text {
@@ -36,6 +37,24 @@ pub const replacement_neck: Str = """
   frets 22
   bridge-spacing 11.1
 
+  """
+
+// Its fan is steeper than its bridge, so the saddles need nearly all of their travel.
+pub const left_handed: Str = """
+  title Left-handed
+  string 686 1.17 setback 4
+  string auto 0.91 setback 3
+  string auto 0.66 setback 2
+  string auto 0.43 setback 3
+  string auto 0.33 setback 2
+  string 648 0.25 setback 1
+  nut-width 43.5
+  equal 12
+  frets 10
+  perpendicular 9
+  bridge-spacing 10.5
+  bridge-travel 9
+  bridge-slant -18
   """
 
 // Partch's 43 notes, whose steps are from 14 to 39 cents.

@@ -17,6 +17,7 @@ pub table Pen | color: Literal | width: Literal | fill: Literal | dashes: Litera
   notch       | "none"         | "0"            | "#000000"     | "none"
   saddle      | "#000000"      | "0.15"         | "none"        | "none"
   travel      | "#8fd19e"      | "0.8"          | "none"        | "none"
+  stops       | "#2e7d32"      | "0.15"         | "none"        | "none"
   guide       | "#888888"      | "0.12"         | "none"        | "5 1 1 1"
   ruler       | "#000000"      | "0.15"         | "none"        | "none"
 }

@@ -2,6 +2,7 @@
 // pitches are worked out here afresh, without the program's own.
 import ./board
 import ./board_template
+import ./bridge { TooLittleTravel }
 import ./bridge_template
 import ./design
 import ./instrument { Instrument, Small }
@@ -10,6 +11,7 @@ import ./nut_template
 import ./plane { Point }
 import ./report
 import ./sheet { Pen }
+import ./units { to_float }
 
 const default_margin = 3.0
 const default_overhang = 10.0
@@ -276,9 +278,71 @@ fn Printout.expect_travel(self, travel: F64) {
 }
 
 test "a separate unit has its saddle in the middle of its travel" (made: Instrument) {
-  printed = print_design(made.compensated(made.each_design_text()) + "bridge-travel 15")
+  text = each(made.design_text(), made.spaced(made.design_text()))
+  printed = print_design(made.compensated(text) + "bridge-travel 15")
   printed.expect_travel(15.0)
   expect printed.rows("Saddles").all(row => row[4] == "7.50" and row[5] == "7.50")
+  expect paths(printed.bridge, ["stops"]).is_empty() and not printed.bridge.contains("front stops")
+}
+
+// A bridge that's slanted against its fan may need 150 mm of travel, which a short board can clear.
+fn with_few_frets(made: Instrument) -> Instrument { Instrument { ..made, extra_frets: 0 } }
+
+fn print_one_piece(made: Instrument, travel: F64, turns_fan: Bool) -> Printout {
+  print_design(made.compensated(with_few_frets(made).one_piece_design_text(travel, turns_fan)))
+}
+
+// The travel that the program asks for, if it's offered just 0.1 mm.
+fn travel_asked(made: Instrument, turns_fan: Bool) -> F64 {
+  _ = print_one_piece(made, 0.1, turns_fan) catch TooLittleTravel { needed } {
+    return to_float(needed)
+  }
+
+  0.1
+}
+
+test "a one-piece bridge has its front stops in line, where they leave the most room" (
+  made: Instrument,
+) {
+  turns_fan = each(true, false)
+  travel = travel_asked(made, turns_fan) + 5.0
+  printed = print_one_piece(made, travel, turns_fan)
+  printed.expect_travel(travel)
+
+  (bars, crosses, last) =
+    (paths(printed.bridge, ["travel"]), printed.crosses(), made.string_count() - 1)
+  stops = paths(printed.bridge, ["stops"])[0]
+  expect slant_degrees(stops[0], stops[1]).is_near(made.bridge_degrees(), 0.002)
+  for i, bar in bars {
+    expect bar[0].distance_to(along(stops, F64(i) / F64(last))) < 2e-4
+  }
+
+  // Sliding the bridge either way leaves some saddle with less room.
+  least = [-0.001, 0.0, 0.001].map(slide => {
+    rooms = List.filled_by(bars.size, i => {
+      min(crosses[i].x - bars[i][0].x - slide, bars[i][1].x + slide - crosses[i].x)
+    })
+
+    rooms.min() else panic("a bridge has saddles")
+  })
+
+  expect least[0] < least[1] and least[1] > least[2]
+
+  if turns_fan {
+    outer = [0, last].map(i => crosses[i].moved(-made.setback(i), 0.0))
+    expect slant_degrees(outer[0], outer[1]).is_near(made.bridge_degrees(), 0.002)
+  } else {
+    expect printed.board == print_design(made.spaced(with_few_frets(made).design_text())).board
+  }
+}
+
+test "the travel that a refusal asks for is enough, and 0.1 mm less isn't" (made: Instrument) {
+  turns_fan = each(true, false)
+  travel = travel_asked(made, turns_fan)
+  print_one_piece(made, travel, turns_fan).expect_travel(travel)
+  if travel > 0.1 {
+    expect print_one_piece(made, travel - 0.1, turns_fan) fails TooLittleTravel { .. }
+  }
 }
 
 test "each template labels each string beside it, with the sizes that are drawn" (

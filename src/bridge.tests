@@ -1,0 +1,31 @@
+import ./samples { one_piece_seven }
+
+fn rooms_of(text: Str) -> List<Room> {
+  plan = design.read(text)
+  place(plan, neck.lay_out(plan)).saddles.filter_map(saddle => saddle.room)
+}
+
+test "the nearest and the furthest saddle share the spare travel" {
+  expect share_travel([1, -2, 3], 8) == [
+    Room { forward: 4.5, back: 3.5 },
+    Room { forward: 1.5, back: 6.5 },
+    Room { forward: 6.5, back: 1.5 },
+  ]
+}
+
+test "the travel that's needed is rounded up" {
+  expect share_travel([0, 8.5], 8) fails TooLittleTravel { needed: 8.5 }
+  expect share_travel([8.500001, 0], 8.5) fails TooLittleTravel { needed: 8.6 }
+}
+
+test "auto saddles may sit right on their stops, at any slant" {
+  // Strings 2 and 6 have the least and the most setback.
+  text = one_piece_seven
+    .replace("setback 2\n", "setback 0.3\n")
+    .replace("setback 3.8", "setback 8.3")
+    .replace("0.416in", each("0.416in", "14"))
+    .replace("slant 18", "slant {each(-60..61)}")
+  rooms = rooms_of(text)
+  expect rooms[1] == Room { forward: 0, back: 8 } and rooms[5] == Room { forward: 8, back: 0 }
+  expect rooms_of(text.replace("travel 8", "travel 7.999999")) fails TooLittleTravel { needed: 8 }
+}
