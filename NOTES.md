@@ -41,9 +41,10 @@ None.
 - Each edge of the board then runs from the nut's corner through a *heel point*, square across from its outer string's ideal point at the last fret. That's half the string's thickness plus `margin` further out, or half of `heel-width` from the center line if that's given.
 - An edge is refused if it splays as a string may not: by 1 in 2 or more, or so that the fan's frets would nearly run along it. So is one whose heel point isn't past the nut's corner.
 - A string may not hang over anywhere from the nut to the end of the board, so `overhang` counts.
-- A setback moves only its saddle, parallel to the center line. The report's Bridge row, the limit on a wire's lean, whether strings touch and the 1 mm from the board to a saddle all go by the saddles before setback, and not by a one-piece bridge's front stops.
+- A setback moves only its saddle, parallel to the center line. The report's Bridge row, the limit on a wire's lean, the strings' places over the board and the 1 mm from the board to a saddle all go by the saddles before setback, and not by a one-piece bridge's front stops.
+- A design is refused if its setbacks would make two strings touch, as they run straight from their notches to their crosses.
 - `setback 0` counts as a setting, so it brings the Saddles table. The bridge template only mentions setbacks above zero.
 - Each front stop has to be at least 1 mm past the line of the board's end, parallel to the center line, even if it's further out than the board's corner.
 - A one-piece bridge is placed so that the least room that any saddle has, forward or back, is greatest. It isn't moved from there to clear the board.
 - A saddle's room and a front stop's distance from the board are measured to the nanometer, and a saddle may sit on a stop. If the saddles can't all reach, the refusal gives the travel that's needed, rounded up to 0.1 mm.
-- Once the end of the board is known, the first of these reasons to refuse a design is given: the board reaches a saddle, a string hangs over, the travel is too short, a front stop is too near, frets cross.
+- Once the end of the board is known, the first of these reasons to refuse a design is given: the board reaches a saddle, a string hangs over, the travel is too short, setbacks make strings touch, a front stop is too near, frets cross.

@@ -1,6 +1,6 @@
 // Places the saddles, once the strings are laid out. Nothing on the board depends on this.
 import ./design { Design }
-import ./neck { Neck }
+import ./neck { Neck, NeckError }
 import ./plane { Line, Point, Segment }
 import ./units { Length, Mm, Setback, fixed, to_float }
 
@@ -22,6 +22,8 @@ pub fn Saddle.travel(self) -> Segment? {
 // A one-piece bridge has its front stops in a straight line.
 pub data Bridge { saddles: List<Saddle>, is_one_piece: Bool }
 
+pub fn Bridge.is_compensated(self) -> Bool { @saddles.any(saddle => saddle.setback > 0) }
+
 // The saddles can't all reach their crosses. `needed` is rounded up to 0.1 mm.
 pub data TooLittleTravel { needed: Mm }
 
@@ -38,7 +40,12 @@ pub fn place(design: Design, neck: Neck) -> Bridge {
     saddles.push(Saddle { at: string.saddle().moved(to_float(setback), 0.0), setback, room })
   }
 
-  Bridge { saddles, is_one_piece: design.bridge_slant is not none }
+  bridge = Bridge { saddles, is_one_piece: design.bridge_slant is not none }
+  if bridge.is_compensated() and neck.would_touch(bridge.saddles.map(saddle => saddle.at)) {
+    fail NeckError.uneven_setbacks
+  }
+
+  bridge
 }
 
 fn rooms_for(design: Design, neck: Neck) -> List<Room>? {

@@ -1,9 +1,11 @@
-import ./samples { one_piece_seven }
+import ./samples { one_piece_seven, parallel }
 
-fn rooms_of(text: Str) -> List<Room> {
+fn bridge_of(text: Str) -> Bridge {
   plan = design.read(text)
-  place(plan, neck.lay_out(plan)).saddles.filter_map(saddle => saddle.room)
+  place(plan, neck.lay_out(plan))
 }
+
+fn rooms_of(text: Str) -> List<Room> { bridge_of(text).saddles.filter_map(saddle => saddle.room) }
 
 test "the nearest and the furthest saddle share the spare travel" {
   expect share_travel([1, -2, 3], 8) == [
@@ -28,4 +30,13 @@ test "auto saddles may sit right on their stops, at any slant" {
   rooms = rooms_of(text)
   expect rooms[1] == Room { forward: 0, back: 8 } and rooms[5] == Room { forward: 8, back: 0 }
   expect rooms_of(text.replace("travel 8", "travel 7.999999")) fails TooLittleTravel { needed: 8 }
+}
+
+test "a setback can't swing its string into the next one" {
+  // The outer string ends 0.1 mm from its neighbor, which comes 4.45 mm inward over its length. A
+  // setback of 13.8 mm leaves that one 0.1 mm further out there.
+  text =
+    "string 600 1\n" + parallel("600.0", "600", "600", "bridge-spacing 1.1").replace("27", "37")
+  expect bridge_of(text.replace("600.0 1", "600 1 setback 13")) succeeds
+  expect bridge_of(text.replace("600.0 1", "600 1 setback 14")) fails NeckError.uneven_setbacks
 }

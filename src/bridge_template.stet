@@ -49,7 +49,7 @@ fn draw_travel(edit sheet: Sheet, bridge: Bridge) {
 }
 
 fn captions(bridge: Bridge) -> List<Text> {
-  compensation = if bridge.saddles.any(saddle => saddle.setback > 0) {
+  compensation = if bridge.is_compensated() {
     "and then its setback, parallel to the center line"
   } else {
     "with no compensation"

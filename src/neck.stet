@@ -47,6 +47,7 @@ pub table NeckError | message: Str {
   nut_too_narrow    | "the strings and margins don't fit in nut-width"
   strings_touch     | "strings would touch before their saddles: raise heel-width"
   spacing_too_close | "strings would touch before their saddles: raise bridge-spacing"
+  uneven_setbacks   | "strings would touch before their set-back saddles: bring the setbacks closer"
   touch_at_nut      | "strings would touch where they splay from the nut: raise nut-width"
   over_edge         | "an outer string would hang over the edge of the board: raise margin"
   too_splayed       | "the strings splay too much for their lengths: check the widths and the frets"
@@ -215,15 +216,8 @@ fn heel_point(design: Design, string: String, side: F64) -> HeelPoint {
 }
 
 fn Neck.check_playable(self) {
-  // Two strings needn't be neighbors to touch, since those between them may be shorter.
-  for i, string in @strings {
-    if @strings[..i].any(before => touch(before, string)) {
-      fail if @bridge_spacing is none {
-        NeckError.strings_touch
-      } else {
-        NeckError.spacing_too_close
-      }
-    }
+  if any_touch(@strings, @strings.map(string => string.saddle())) {
+    fail if @bridge_spacing is none { NeckError.strings_touch } else { NeckError.spacing_too_close }
   }
 
   if @strings.any(string => @frets_run_along(string.path)) { fail NeckError.too_fanned }
@@ -266,10 +260,26 @@ pub fn Neck.hangs_over_at(self, line: Line) -> Bool {
     or @strings[count - 1].edge(1.0).meet(line).y > @border(count).meet(line).y
 }
 
-// If they're apart at the nut, it's enough to look where the shorter one ends.
-fn touch(a: String, b: String) -> Bool {
-  x = min(a.saddle().x, b.saddle().x)
-  b.edge(-1.0).y_at(x) <= a.edge(1.0).y_at(x)
+// Whether any two strings would touch, if they ran from their notches to these saddles instead.
+pub fn Neck.would_touch(self, saddles: [Point]) -> Bool {
+  moved = List.filled_by(@strings.size, i => {
+    String { ..@strings[i], path: Ray.toward(@strings[i].path.start, saddles[i]) }
+  })
+
+  any_touch(moved, saddles)
+}
+
+// Two strings needn't be neighbors to touch, since those between them may be shorter. If they're
+// apart at the nut, it's enough to look where the shorter one ends.
+fn any_touch(strings: [String], saddles: [Point]) -> Bool {
+  for i, string in strings {
+    for k, before in strings[..i] {
+      x = min(saddles[k].x, saddles[i].x)
+      if string.edge(-1.0).y_at(x) <= before.edge(1.0).y_at(x) { return true }
+    }
+  }
+
+  false
 }
 
 // The gap between the edges of any two neighboring strings at the nut.
