@@ -1,7 +1,7 @@
 // A whole fretboard: the neck's strings, a fret for each note, and the wire that they take.
 part proofs/board
 
-import ./bridge { Bridge, Saddle }
+import ./bridge { Bridge, Saddle, reaches_its_crosses }
 import ./design { Design }
 import ./fit { Target }
 import ./fret { Fret, Piece }
@@ -37,6 +37,7 @@ pub fn build(design: Design) -> Board {
   }
 
   claim if succeeds { slots_keep_apart(result.neck, result.frets) }
+  claim if succeeds { reaches_its_crosses(result.bridge, design) }
 
   neck = neck.lay_out(design)
   strips = List.filled_by(neck.strings.size, i => strip_for(design, neck, i))

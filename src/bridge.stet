@@ -31,7 +31,25 @@ pub fn TooLittleTravel.message(self) -> Text {
   "the saddles can't all reach their places: that needs {fixed(to_float(@needed), 1)} mm of bridge-travel"
 }
 
+// Each string has a saddle with its setback. If the design gives a travel, that's the distance
+// between the saddle's stops, and its cross isn't beyond either.
+pub spec fn reaches_its_crosses(bridge: Bridge, design: Design) -> Bool {
+  bridge.saddles.size == design.strings.size and every i in 0..design.strings.size {
+    bridge.saddles[i].setback == (design.strings[i].setback else 0)
+      and if design.bridge_travel is some(travel) {
+        bridge.saddles[i].room is some(room) and room.is_within(travel)
+      }
+  }
+}
+
+spec fn Room.is_within(self, travel: Length) -> Bool {
+  @forward >= 0 and @back >= 0 and @forward + @back == travel
+}
+
 pub fn place(design: Design, neck: Neck) -> Bridge {
+  require neck.strings.size == design.strings.size
+  claim if succeeds { reaches_its_crosses(result, design) }
+
   rooms = rooms_for(design, neck)
   var saddles = List<Saddle>()
   for i, string in neck.strings {
@@ -73,9 +91,38 @@ fn offset(design: Design, neck: Neck, i: Int, slant: F64) -> Mm {
   units.to_mm(saddle.x - line.at(saddle.y).x) + (plan.setback else 0)
 }
 
+// With the front stops at `stops`, each saddle can slide at least `least` both ways from its cross.
+spec fn leaves_room(offsets: [Mm], stops: Mm, travel: Length, least: Mm) -> Bool {
+  every cross in offsets { stops + least <= cross and cross + least <= stops + travel }
+}
+
 // Places a line of front stops for crosses that are these distances behind a line parallel to it.
 // The nearest cross gets as much room forward as the furthest gets back.
 fn share_travel(offsets: [Mm], travel: Length) -> List<Room> {
+  // The front stops are on one line, and each saddle reaches its cross from there.
+  claim if succeeds {
+    result.size == offsets.size and every i in 0..offsets.size {
+      result[i].is_within(travel)
+        and offsets[i] - result[i].forward == offsets[0] - result[0].forward
+    }
+  }
+
+  // Wherever else the stops went, some saddle would have no more room than each has here.
+  claim if succeeds {
+    every other: Mm {
+      every least: Mm {
+        if leaves_room(offsets, other, travel, least) {
+          every room in result { room.forward >= least and room.back >= least }
+        }
+      }
+    }
+  }
+
+  // It's refused only if the saddles couldn't all reach from anywhere.
+  claim if fails {
+    every other: Mm { not leaves_room(offsets, other, travel, 0) }
+  }
+
   nearest = offsets.min() else panic("a bridge has saddles")
   furthest = offsets.max() else panic("a bridge has saddles")
   spread = furthest - nearest
