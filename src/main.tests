@@ -229,7 +229,8 @@ test "templates that can't be saved exit with 3" with scenarios {
 }
 
 test "a damaged design doesn't crash or hang the program" (position: u16, new_byte: u8?) {
-  var input = copy just_guitar.bytes
+  sample = each(just_guitar, one_piece_seven)
+  var input = copy sample.bytes
   index = Int(position) % input.size
   if new_byte is some(byte) { input[index] = byte } else { _ = input.remove(index) }
   _ = tasks.isolated(limits: tasks.Limits { cpu: :total(5s), memory: 1 << 28 }, () => {

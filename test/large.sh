@@ -22,3 +22,14 @@ printf 'nut-width 420\nheel-width 420\nnotes 19c 31c 43c\nfrets 144\ntolerance 5
 [ "$(grep -c 'class="fret"' templates/board.svg)" = 144 ]
 [ "$(grep -c ' -4.008  +2.992$' report)" = 48 ]
 [ "$(grep -c ' -3.008  +3.992$' report)" = 48 ]
+
+# 1,000 saddles on a one-piece bridge, with every other one on its front stop and the rest at the back.
+awk 'BEGIN {
+  for (i = 0; i < 1000; i++) print "string", (i % 999 ? "auto" : 90000 + i), 1, "setback", i % 2 * 8
+}' > fitted
+printf 'nut-width 7000\nequal 12\nfrets 12\n' >> fitted
+printf 'bridge-spacing 10\nbridge-travel 8\nbridge-slant 60\n' >> fitted
+"$PROGRAM" fitted --out templates > report
+[ "$(grep -c ' 0.00  8.00$' report)" = 500 ]
+[ "$(grep -c ' 8.00  0.00$' report)" = 500 ]
+[ "$(grep -c 'class="travel"' templates/bridge.svg)" = 1000 ]
