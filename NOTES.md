@@ -12,6 +12,7 @@ None.
 6. A wire that I cut to the listed length is never too short for its slot.
 7. No slot crosses or touches another under the same string, or reaches the nut.
 8. Every saddle is at the `bridge-spacing` that I gave, and can reach its cross within its travel.
+9. `--inches` changes only how lengths are shown. The same designs are accepted, and every slot, notch and saddle is drawn in the same place.
 
 ## Other rules
 - A string's *own place* at a fret is the slot that it gets if it has a piece to itself: through its ideal point, following the fan, from one side of its strip of the board to the other.
@@ -28,7 +29,7 @@ None.
 - Without `bridge-spacing`, the outer strings keep their margins at the last fret, and the board's edges run parallel to them. At the line between their saddles, the strings' centers are evenly spaced.
 - `perpendicular` counts frets from the scale's root, whatever the strings are tuned to.
 - A piece of a split fret ends in the middle of the gap between two strings, measured square across the neck. Pieces under different strings may meet end to end.
-- Wire lengths are flat slot lengths, rounded up to 0.1 mm, with nothing added for a radius or for trimming.
+- Wire lengths are flat slot lengths, rounded up to 0.1 mm, or to 0.01 in with `--inches`, with nothing added for a radius or for trimming.
 - The end of the board follows the fan, `overhang` past the furthest tip of any slot.
 - A slant is positive if the last string's end is nearer to the bridge.
 - A fret that comes within 2 mm of the one before, or of the nut, gets a warning in the report, and is still drawn. That's the shortest distance between two slots under the same string.
@@ -46,5 +47,10 @@ None.
 - `setback 0` counts as a setting, so it brings the Saddles table. The bridge template only mentions setbacks above zero.
 - Each front stop has to be at least 1 mm past the line of the board's end, parallel to the center line, even if it's further out than the board's corner.
 - A one-piece bridge is placed so that the least room that any saddle has, forward or back, is greatest. It isn't moved from there to clear the board.
-- A saddle's room and a front stop's distance from the board are measured to the nanometer, and a saddle may sit on a stop. If the saddles can't all reach, the refusal gives the travel that's needed, rounded up to 0.1 mm.
+- A saddle's room and a front stop's distance from the board are measured to the nanometer, and a saddle may sit on a stop. If the saddles can't all reach, the refusal gives the travel that's needed, rounded up to 0.1 mm, or to 0.01 in with `--inches`.
 - Once the end of the board is known, the first of these reasons to refuse a design is given: the board reaches a saddle, a string hangs over, the travel is too short, setbacks make strings touch, a front stop is too near, frets cross.
+
+### Inches
+- A wire and the travel that's needed are rounded up from their true lengths, so either can be a little shorter or longer in inches than it's listed in millimeters.
+- Any other length is measured to the nanometer, and then rounded to the nearest. A tie goes away from zero, so 3/16 in is 0.188 on one side of the center line and -0.188 on the other.
+- The title is printed as it's written, even if it says "mm".
