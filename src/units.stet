@@ -50,3 +50,43 @@ pub fn fixed(value: F64, places: u8) -> Text {
   text = value.to_fixed(places)
   if text.to_float() == 0.0 { text.trim_prefix("-") } else { text }
 }
+
+// What lengths are shown in. `symbol` follows a number, and `word` follows "in" in a heading. Wire
+// is cut to a whole number of steps.
+pub table Unit | symbol: Str | word: Str | step: Mm {
+  millimeters  | "mm"        | "mm"      | 0.1
+  inches       | "in"        | "inches"  | 0.254
+}
+
+// A length as a bare number. It has one more decimal in inches than in millimeters.
+pub fn Unit.number(self, millimeters: F64, mm_places: u8) -> Text {
+  match self {
+    :millimeters => fixed(millimeters, mm_places)
+    :inches => fixed_inches(to_mm(millimeters), mm_places + 1)
+  }
+}
+
+pub fn Unit.with_symbol(self, millimeters: F64, mm_places: u8) -> Text {
+  "{@number(millimeters, mm_places)} {@symbol}"
+}
+
+// This divides exactly, since an odd sixteenth of an inch is a tie that float error would decide.
+fn fixed_inches(length: Mm, places: u8) -> Text {
+  per_inch = Int(10).pow(places)
+  count = length.units.mul_div(per_inch, mm_per_inch.units, :half_up)
+    else panic("the last decimal is more than a nanometer")
+  fixed(F64(count) / F64(per_inch), places)
+}
+
+// For a length that mustn't come out short. The result is shown exactly if `mm_places` is 1.
+pub fn Unit.round_up(self, length: Mm) -> Mm {
+  claim result >= length
+
+  // It's whole tenths of a millimeter or hundredths of an inch, with less than one to spare.
+  claim match self {
+    :millimeters => result.units % 100_000 == 0 and result.units - length.units < 100_000
+    :inches => result.units % 254_000 == 0 and result.units - length.units < 254_000
+  }
+
+  Mm.units(length.units.round_up(@step.units))
+}
