@@ -9,7 +9,7 @@ import ./leeway { Strip }
 import ./neck { Neck, String, as_planned, evenly_strung, margin_to_margin }
 import ./plane { Line, Point, Segment }
 import ./scale { Scale }
-import ./units { Length, Mm, to_float }
+import ./units { Length, Mm, Unit, to_float }
 
 // The least room between the end of the board and a saddle or its front stop, in millimeters.
 const saddle_clearance = 1.0
@@ -213,22 +213,13 @@ pub fn slot_for(neck: Neck, piece: Piece) -> Segment {
   }
 }
 
-// Wire is cut to a tenth of a millimeter.
-pub type WireMm = Decimal(1)
-
-pub fn Board.wire(self, piece: Piece) -> WireMm {
-  wire_for(units.to_mm(slot_for(@neck, piece).length()))
+// The wire to cut for a piece, for a maker who measures in `unit`.
+pub fn Board.wire(self, piece: Piece, unit: Unit) -> Mm {
+  unit.round_up(units.to_mm(slot_for(@neck, piece).length()))
 }
 
-fn wire_for(slot: Mm) -> WireMm {
-  // The wire is never short, and has under 0.1 mm to spare.
-  claim 0 <= result.units * 100_000 - slot.units < 100_000
-
-  WireMm.from_decimal(slot, :ceiling) else panic("dropping decimals can't overflow")
-}
-
-pub fn Board.total_wire(self) -> WireMm {
-  @frets.sum(placed => placed.pieces.sum(piece => @wire(piece)))
+pub fn Board.total_wire(self, unit: Unit) -> Mm {
+  @frets.sum(placed => placed.pieces.sum(piece => @wire(piece, unit)))
 }
 
 // Returns the numbers of the frets that come within a wire's width of the one before, or of the

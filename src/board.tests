@@ -10,7 +10,7 @@ test "an ordinary neck matches the usual table for 650 mm" {
   }
 
   expect board.frets.all(placed => not placed.is_split())
-  expect board.total_wire() == 324.0  // 12 frets of 27 mm
+  expect board.total_wire(:millimeters) == 324.0  // 12 frets of 27 mm
   expect board.neck.strings[0].path.distance_to(board.end).is_near(335.0, 1e-5)
 }
 
@@ -34,7 +34,7 @@ test "in just intonation the frets are split, but not the octave" {
 
 test "the pieces of a fret end in the middle of a gap" {
   board = board_of(parallel("600", "640", "600"))
-  expect board.frets[11].pieces.map(piece => board.wire(piece)) == [8.5, 10.0, 8.5]
+  expect board.frets[11].pieces.map(piece => board.wire(piece, :millimeters)) == [8.5, 10.0, 8.5]
 }
 
 test "each string lies over its own piece, even where the strings nearly meet" {
@@ -59,7 +59,7 @@ test "each string lies over its own piece, even where the strings nearly meet" {
 
 test "a slanted fret takes more wire, rounded up" {
   board = board_of(parallel("600", "auto", "640", "perpendicular 0"))
-  expect board.wire(board.frets[11].pieces[0]) == 38.2  // 27 mm at 45 degrees
+  expect board.wire(board.frets[11].pieces[0], :millimeters) == 38.2  // 27 mm at 45 degrees
 }
 
 test "a board that would reach a saddle is refused" {
@@ -125,7 +125,7 @@ test "Partch's scale takes more pieces, so that none leans into the fret before"
   board = board_of(partch_guitar)
   expect board.crowded_frets() == []
   expect board.frets.sum(placed => placed.pieces.size) == 189
-  expect board.total_wire() == 2208.3
+  expect board.total_wire(:millimeters) == 2208.3
   expect board.frets[35].errors() == [[0], [0], [0], [0.182, -0.182], [0]]
   expect board.frets[36].errors() == [[0], [0], [0], [0, 0], [0]]
   expect board.frets[37].errors() == [[0, 0], [0.427, 0.975], [0, 0]]
@@ -141,8 +141,8 @@ test "strings don't share a wire that would run into the nut" {
     notes 81/80 33/32 21/20 16/15 9/8 5/4 4/3 3/2 5/3 2
     frets 2
     """)
-  expect board.frets[0].pieces.map(piece => board.wire(piece)) == [9.5, 12.6, 10.2]
-  expect board.frets[1].pieces.map(piece => board.wire(piece)) == [9.2, 12.5, 9.8]
+  expect board.frets[0].pieces.map(piece => board.wire(piece, :millimeters)) == [9.5, 12.6, 10.2]
+  expect board.frets[1].pieces.map(piece => board.wire(piece, :millimeters)) == [9.2, 12.5, 9.8]
   expect board.crowded_frets() == []
 }
 
@@ -169,14 +169,14 @@ test "a wire that's held back from the next fret stays whole if it's still in tu
   board = close_steps(2, 4.0)
   expect board.frets[0].errors() == [[-3.505, 2.495, -3.505]]
   expect board.frets[1].errors() == [[1.244, 3.475], [0]]
-  expect board.total_wire() == 60.7 and board.crowded_frets() == [2]
+  expect board.total_wire(:millimeters) == 60.7 and board.crowded_frets() == [2]
 }
 
 test "a wire is split if holding it back would put it out of tune" {
   board = close_steps(2, 3.2)
   expect board.frets[0].errors() == [[0], [-0.375, -0.375]]
   expect board.frets[1].errors() == [[0], [0], [0]]
-  expect board.total_wire() == 60.5 and board.crowded_frets() == [2]
+  expect board.total_wire(:millimeters) == 60.5 and board.crowded_frets() == [2]
 }
 
 test "nothing holds the last fret back from the bridge" {
@@ -187,7 +187,7 @@ test "frets that are only close stay straight, and are found to be crowded" {
   text = parallel("400", "auto", "420").replace("width 27", "width 30")
   board = board_of(text.replace("equal 12\nfrets 12", "equal 200\nfrets 2"))
   expect board.frets.all(placed => placed.errors() == [[0, 0, 0]])
-  expect board.total_wire() == 62.5 and board.crowded_frets() == [1, 2]
+  expect board.total_wire(:millimeters) == 62.5 and board.crowded_frets() == [1, 2]
 }
 
 test "a fan that comes to a point on the board, or just at its edge, is refused" {
@@ -197,7 +197,7 @@ test "a fan that comes to a point on the board, or just at its edge, is refused"
 
   close = board_of(steep_fan(24.0, first, last))
   expect close.frets.all(placed => placed.errors() == [[0, 0]])
-  expect close.total_wire() == 817.4 and close.crowded_frets() == [1, 2, 3]
+  expect close.total_wire(:millimeters) == 817.4 and close.crowded_frets() == [1, 2, 3]
 }
 
 test "a piece that misses the nut by less than a drawing can show is only crowded" {

@@ -1,11 +1,12 @@
 // The template for the board: its outline, the slots to saw, and the wire to cut for them.
 import ./board { Board, slot_for }
 import ./sheet { Sheet, text_size, text_width }
+import ./units { Unit, to_float }
 
 const piece_number_size = 1.8
 const line_spacing = 4.5
 
-pub fn draw(title: Str, board: Board) -> Text {
+pub fn draw(title: Str, board: Board, unit: Unit) -> Text {
   var sheet = Sheet(board.neck.nut.at(0.0))
   sheet.line(:guide, board.neck.nut.at(0.0).moved(-10.0, 0.0), board.end.at(0.0).moved(10.0, 0.0))
   size = min(text_size, board.neck.least_spacing())
@@ -17,7 +18,7 @@ pub fn draw(title: Str, board: Board) -> Text {
   sheet.polygon(:outline, board.corners())
   draw_slots(edit sheet, board)
   number_frets(edit sheet, board)
-  list_wires(edit sheet, board)
+  list_wires(edit sheet, board, unit)
   sheet.finish("{title}: board")
 }
 
@@ -50,12 +51,12 @@ fn number_frets(edit sheet: Sheet, board: Board) {
 }
 
 // Lists the wire in columns below the board.
-fn list_wires(edit sheet: Sheet, board: Board) {
+fn list_wires(edit sheet: Sheet, board: Board, unit: Unit) {
   digits = "{board.frets.size}".size
   var entries = List<Text>(), column_width = 0.0
   for index, fret in board.frets {
-    lengths = fret.pieces.map(piece => "{board.wire(piece)}").join(" + ")
-    entry = "{index + 1}".pad_start(digits) + ": {lengths}"
+    lengths = fret.pieces.map(piece => unit.number(to_float(board.wire(piece, unit)), 1))
+    entry = "{index + 1}".pad_start(digits) + ": " + lengths.join(" + ")
     column_width = max(column_width, text_width(entry) + 10.0)
     entries.push(entry)
   }
@@ -63,9 +64,10 @@ fn list_wires(edit sheet: Sheet, board: Board) {
   columns = ((sheet.high.x - sheet.low.x) / column_width).to_int_clamped(1, 6)
   rows = entries.size.ceil_div(columns)
   top = sheet.below(10.0)
+  total = unit.with_symbol(to_float(board.total_wire(unit)), 1)
   sheet.label(
     top,
-    "Wire to cut for each fret, in mm, from string 1's side. {board.total_wire()} mm in all.",
+    "Wire to cut for each fret, in {unit.word}, from string 1's side. {total} in all.",
   )
   for i, entry in entries {
     sheet.label(

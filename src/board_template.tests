@@ -2,7 +2,9 @@ import ./design
 import ./measure { paths }
 import ./samples { parallel }
 
-fn drawn(text: Str) -> Text { draw("Test", board.build(design.read(text))) }
+fn drawn(text: Str, unit: Unit = :millimeters) -> Text {
+  draw("Test", board.build(design.read(text)), unit)
+}
 
 test "the outline runs from the nut to the overhang past the last fret" {
   outline = paths(drawn(parallel("600", "600", "600", "perpendicular 0")), ["outline"])[0]
@@ -14,6 +16,14 @@ test "split frets have their own pen, and every wire is listed" {
   svg = drawn(parallel("600", "604", "600"))
   expect paths(svg, ["fret"]).size == 5 and paths(svg, ["piece"]).size == 14
   expect svg.contains(" 1: 27.0<") and svg.contains(">12: 18.9 + 8.5<")
+}
+
+test "wires in inches are each rounded up, and then added" {
+  // 27 mm is 1.063 in.
+  svg = drawn(parallel("600", "604", "600"), :inches)
+  expect svg.contains(" 1: 1.07<") and svg.contains(">12: 0.75 + 0.34<")
+  expect drawn(parallel("600", "600", "600"), :inches)
+    .contains(">Wire to cut for each fret, in inches, from string 1&#39;s side. 12.84 in in all.<")
 }
 
 test "each piece of a split fret has its fret's number beside it" {

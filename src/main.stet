@@ -1,4 +1,4 @@
-// fretboard DESIGN [--out FOLDER]
+// fretboard DESIGN [--out FOLDER] [--inches]
 //
 // Exits with 1 for a design that can't be built, 2 for a wrong command line or a design that can't
 // be read, and 3 if output was lost.
@@ -13,14 +13,20 @@ import ./design
 import ./neck
 import ./nut_template
 import ./report
+import ./units { Unit }
 
 // Lays out a fanned fretboard, and prints each fret's position, wire length and pitch error.
 data Options {
   design: cli.FileOrDash,  // the design file, or - for standard input
   out: cli.File?,          // save the full-size SVG templates in this folder
+  inches: Bool,            // show lengths in inches (a bare number in the design is still mm)
 }
 
 Options is cli.Cli { design as "DESIGN", out as "-o --out FOLDER" }
+
+fn Options.unit(self) -> Unit {
+  if @inches { :inches } else { :millimeters }
+}
 
 type Failure { exit_code: u8, message: Text }
 
@@ -28,12 +34,12 @@ fn run(options: Options) {
   plan = design.read(read_source(options.design))
   built = board.build(plan)
   if options.out is some(folder) {
-    save(folder.path(), templates(plan.title, built)) catch io.Error(e) {
+    save(folder.path(), templates(plan.title, built, options.unit())) catch io.Error(e) {
       fail Failure { exit_code: 3, message: "the templates weren't all saved: {e}" }
     }
   }
 
-  io.with_stdout(add => add(report.write(plan, built))) catch e {
+  io.with_stdout(add => add(report.write(plan, built, options.unit()))) catch e {
     fail Failure { exit_code: 3, message: "the report is incomplete: {e}" }
   }
 }
@@ -42,9 +48,9 @@ data Template { name: Text, svg: Text }
 
 fn Template.path_in(self, folder: Path) -> Path { "{folder}/{@name}" }
 
-fn templates(title: Str, built: board.Board) -> List<Template> {
+fn templates(title: Str, built: board.Board, unit: Unit) -> List<Template> {
   [
-    Template { name: "board.svg", svg: board_template.draw(title, built) },
+    Template { name: "board.svg", svg: board_template.draw(title, built, unit) },
     Template { name: "nut.svg", svg: nut_template.draw(title, built.neck) },
     Template { name: "bridge.svg", svg: bridge_template.draw(title, built) },
   ]

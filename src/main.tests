@@ -2,7 +2,8 @@
 import tasks
 import server/scenarios { CommandResult, read_file, run_command, write_file }
 import ./samples {
-  fanned_seven, just_guitar, left_handed, one_piece_seven, parallel, replacement_neck, steep_fan,
+  fanned_seven, just_guitar, left_handed, one_piece_bass, one_piece_seven, parallel,
+  replacement_neck, steep_fan,
 }
 
 fn with_tool(scene: fn()) {
@@ -44,15 +45,21 @@ test "the whole report for a board with one straight fret and one that's split" 
   })
 }
 
+const close_frets_inches_report: Str = embed "reports/close-frets-inches.txt"
+const dulcimer_inches_report: Str = embed "reports/dulcimer-inches.txt"
+const fanned_six_inches_report: Str = embed "reports/fanned-six-inches.txt"
+const fanned_six_report: Str = embed "reports/fanned-six.txt"
+const just_three_inches_report: Str = embed "reports/just-three-inches.txt"
 const left_handed_report: Str = embed "reports/left-handed.txt"
+const one_piece_bass_inches_report: Str = embed "reports/one-piece-bass-inches.txt"
 const one_piece_seven_report: Str = embed "reports/one-piece-seven.txt"
 const replacement_neck_report: Str = embed "reports/replacement-neck.txt"
 const separate_units_report: Str = embed "reports/separate-units.txt"
 const setback_alone_report: Str = embed "reports/setback-alone.txt"
 
-fn expect_report(input: Str, stdout: Str) {
+fn expect_report(input: Str, stdout: Str, command: Str = "- --out templates") {
   with_tool(() => {
-    expect run_command("- --out templates", input: input) == CommandResult { stdout }
+    expect run_command(command, input: input) == CommandResult { stdout }
   })
 }
 
@@ -100,6 +107,74 @@ test "the whole report for a fan that's turned to a one-piece bridge" with scena
 
 test "the whole report for a one-piece bridge under a fan that stays put" with scenarios {
   expect_report(left_handed, left_handed_report)
+}
+
+test "the whole report for a design in inches, with --inches and without" with scenarios {
+  input = """
+    title Fanned six
+    string 25in 0.0095in
+    string auto 0.012in
+    string auto 0.016in
+    string auto 0.024in
+    string auto 0.034in
+    string 26in 0.044in
+    nut-width 1.661in
+    heel-width 1.86in
+    equal 12
+    frets 4
+    perpendicular 7
+    """
+  with_tool(() => {
+    write_file("six.txt", input)
+    expect run_command("six.txt --inches --out templates")
+      == CommandResult { stdout: fanned_six_inches_report }
+    expect run_command("-", input: input) == CommandResult { stdout: fanned_six_report }
+  })
+}
+
+test "the whole report in inches for slots of exactly 1.25 in" with scenarios {
+  input = """
+    title Dulcimer
+    string 668 0.3
+    string 668 0.36mm
+    string 668 0.56
+    nut-width 1.25in
+    heel-width 1.25in
+    notes 9/8 5/4 4/3 3/2 5/3 16/9 2/1
+    frets 7
+    """
+  expect_report(input, dulcimer_inches_report, "--inches -")
+}
+
+test "the whole report in inches for split frets" with scenarios {
+  input = """
+    title Just three
+    string 402 0.6
+    string auto 0.8
+    string 417 0.9 open 1
+    nut-width 29.0
+    heel-width 33.5
+    notes 9/8 5/4 4/3 3/2 5/3 15/8 2/1
+    frets 2
+    """
+  expect_report(input, just_three_inches_report, "- --inches")
+}
+
+test "the whole report in inches for a one-piece bridge" with scenarios {
+  expect_report(one_piece_bass, one_piece_bass_inches_report, "- --out templates --inches")
+}
+
+test "the whole report in inches for crowded frets" with scenarios {
+  input = """
+    title Close frets
+    string 328 0.25
+    string 343 0.5
+    nut-width 16.9
+    heel-width 17.1
+    notes 100c 108c 200c 2/1
+    frets 3
+    """
+  expect_report(input, close_frets_inches_report, "- --inches")
 }
 
 test "crowded frets get a warning" with scenarios {
@@ -236,6 +311,8 @@ test "a damaged design doesn't crash or hang the program" (position: u16, new_by
   _ = tasks.isolated(limits: tasks.Limits { cpu: :total(5s), memory: 1 << 28 }, () => {
     plan = design.read(input.utf8_lossy()) catch _ { return 0 }
     built = board.build(plan) catch _ { return 0 }
-    report.write(plan, built).size + templates(plan.title, built).size
+    Unit.all.sum(
+      unit => report.write(plan, built, unit).size + templates(plan.title, built, unit).size
+    )
   })
 }

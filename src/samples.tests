@@ -57,6 +57,21 @@ pub const left_handed: Str = """
   bridge-slant -18
   """
 
+// Its setbacks differ by 3.476 mm, or 0.137 in.
+pub const one_piece_bass: Str = """
+  title Bass on a one-piece bridge
+  string 34in 0.040in setback 0.06in
+  string auto 0.060in setback 2.5
+  string auto 0.080in setback 0.14in
+  string 35.5in 0.100in setback 5
+  nut-width 1.659in
+  equal 12
+  frets 3
+  bridge-spacing 0.75in
+  bridge-travel 0.5in
+  bridge-slant 20
+  """
+
 // Partch's 43 notes, whose steps are from 14 to 39 cents.
 pub const partch_guitar: Str = """
   title Partch guitar

@@ -11,7 +11,7 @@ import ./nut_template
 import ./plane { Point }
 import ./report
 import ./sheet { Pen }
-import ./units { to_float }
+import ./units { Unit, to_float }
 
 const default_margin = 3.0
 const default_overhang = 10.0
@@ -21,14 +21,14 @@ data Printout { board: Text, nut: Text, bridge: Text, report: Text }
 
 fn print(made: Instrument) -> Printout { print_design(made.each_design_text()) }
 
-fn print_design(text: Str) -> Printout {
+fn print_design(text: Str, unit: Unit = :millimeters) -> Printout {
   plan = design.read(text)
   built = board.build(plan)
   Printout {
-    board: board_template.draw("", built),
+    board: board_template.draw("", built, unit),
     nut: nut_template.draw("", built.neck),
     bridge: bridge_template.draw("", built),
-    report: report.write(plan, built),
+    report: report.write(plan, built, unit),
   }
 }
 
