@@ -2,7 +2,7 @@
 import ./design { Design }
 import ./neck { Neck, NeckError }
 import ./plane { Line, Point, Segment }
-import ./units { Length, Mm, Setback, fixed, to_float }
+import ./units { Length, Mm, Setback, Unit, to_float }
 
 // How far a saddle can slide from its cross, toward the nut and away from it.
 pub data Room { forward: Mm, back: Mm }
@@ -24,11 +24,12 @@ pub data Bridge { saddles: List<Saddle>, is_one_piece: Bool }
 
 pub fn Bridge.is_compensated(self) -> Bool { @saddles.any(saddle => saddle.setback > 0) }
 
-// The saddles can't all reach their crosses. `needed` is rounded up to 0.1 mm.
+// The saddles can't all reach their crosses. `needed` is the least travel that would do.
 pub data TooLittleTravel { needed: Mm }
 
-pub fn TooLittleTravel.message(self) -> Text {
-  "the saddles can't all reach their places: that needs {fixed(to_float(@needed), 1)} mm of bridge-travel"
+pub fn TooLittleTravel.message(self, unit: Unit) -> Text {
+  travel = unit.with_symbol(to_float(unit.round_up(@needed)), 1)
+  "the saddles can't all reach their places: that needs {travel} of bridge-travel"
 }
 
 // Each string has a saddle with its setback. If the design gives a travel, that's the distance
@@ -126,11 +127,7 @@ fn share_travel(offsets: [Mm], travel: Length) -> List<Room> {
   nearest = offsets.min() else panic("a bridge has saddles")
   furthest = offsets.max() else panic("a bridge has saddles")
   spread = furthest - nearest
-  if spread > travel {
-    fail TooLittleTravel {
-      needed: spread.round(1, :ceiling) else panic("saddles are near each other"),
-    }
-  }
+  if spread > travel { fail TooLittleTravel { needed: spread } }
 
   stops = nearest - (travel - spread).div(2, :down)
   offsets.map(cross => Room { forward: cross - stops, back: stops + travel - cross })

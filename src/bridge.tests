@@ -17,7 +17,17 @@ test "the nearest and the furthest saddle share the spare travel" {
 
 test "the travel that's needed is rounded up" {
   expect share_travel([0, 8.5], 8) fails TooLittleTravel { needed: 8.5 }
-  expect share_travel([8.500001, 0], 8.5) fails TooLittleTravel { needed: 8.6 }
+  expect share_travel([8.500001, 0], 8.5) fails TooLittleTravel { needed: 8.500001 }
+
+  cases: List<(Mm, Unit, Text)> = [
+    (8.5, :millimeters, "8.5 mm"),
+    (8.500001, :millimeters, "8.6 mm"),
+    (8.636, :inches, "0.34 in"),  // From 8.7 mm, it would be 0.35.
+    (8.636001, :inches, "0.35 in"),
+  ]
+  for (needed, unit, shown) in cases {
+    expect TooLittleTravel { needed }.message(unit).contains("needs {shown} of")
+  }
 }
 
 test "auto saddles may sit right on their stops, at any slant" {

@@ -210,9 +210,9 @@ test "a design whose frets would cross is refused, and nothing is written" with 
   })
 }
 
-fn expect_refused(input: Str, message: Str) {
+fn expect_refused(input: Str, message: Str, command: Str = "- --out templates") {
   with_tool(() => {
-    expect run_command("- --out templates", input: input) == refusal(1, message)
+    expect run_command(command, input: input) == refusal(1, message)
     expect template_names.all(name => read_file("templates/{name}") is none)
   })
 }
@@ -245,6 +245,22 @@ test "a bridge with too little travel is refused, with the travel that's needed"
     left_handed.replace("travel 9", "travel 8"),
     "the saddles can't all reach their places: that needs 8.6 mm of bridge-travel",
   )
+}
+
+test "--inches gives the travel that's needed in inches" with scenarios {
+  expect_refused(
+    one_piece_bass.replace("travel 0.5in", "travel 0.125in"),
+    "the saddles can't all reach their places: that needs 0.14 in of bridge-travel",
+    each("- --inches", "- --inches --out templates"),
+  )
+}
+
+test "--inches leaves the other refusals as they are" with scenarios {
+  input = each("", "margin 0", fanned_seven + "margin 30", fanned_seven + "overhang 200")
+  with_tool(() => {
+    plain = run_command("-", input: input)
+    expect plain.exit_code == 1 and run_command("- --inches", input: input) == plain
+  })
 }
 
 test "a design that can't be read exits with 2" with scenarios {

@@ -292,10 +292,13 @@ fn print_one_piece(made: Instrument, travel: F64, turns_fan: Bool) -> Printout {
   print_design(made.compensated(with_few_frets(made).one_piece_design_text(travel, turns_fan)))
 }
 
+// The numbers among the words of some text.
+fn numbers_in(text: Str) -> List<F64> { text.words().filter_map(word => word.to_float()) }
+
 // The travel that the program asks for, if it's offered just 0.1 mm.
 fn travel_asked(made: Instrument, turns_fan: Bool) -> F64 {
-  _ = print_one_piece(made, 0.1, turns_fan) catch TooLittleTravel { needed } {
-    return to_float(needed)
+  _ = print_one_piece(made, 0.1, turns_fan) catch TooLittleTravel(refusal) {
+    return numbers_in(refusal.message(:millimeters))[0]
   }
 
   0.1
@@ -342,6 +345,22 @@ test "the travel that a refusal asks for is enough, and 0.1 mm less isn't" (made
   print_one_piece(made, travel, turns_fan).expect_travel(travel)
   if travel > 0.1 {
     expect print_one_piece(made, travel - 0.1, turns_fan) fails TooLittleTravel { .. }
+  }
+}
+
+test "the travel that a refusal asks for in inches is enough, and 0.01 in less isn't" (
+  made: Instrument,
+) {
+  text = made.compensated(with_few_frets(made).one_piece_design_text(0.1, each(true, false)))
+  _ = print_design(text, :inches) catch TooLittleTravel(refusal) {
+    asked = numbers_in(refusal.message(:inches))[0]
+    offers = [asked, asked - 0.01].map(
+      inches => text.replace("travel 0.1", "travel {inches.to_fixed(2)}in")
+    )
+    expect print_design(offers[0], :inches) succeeds
+    if asked > 0.01 {
+      expect print_design(offers[1], :inches) fails TooLittleTravel { .. }
+    }
   }
 }
 
