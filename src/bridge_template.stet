@@ -4,9 +4,9 @@ import ./board { Board }
 import ./bridge { Bridge }
 import ./plane { Point }
 import ./sheet { Sheet, text_size }
-import ./units { fixed, to_float }
+import ./units { Unit, to_float }
 
-pub fn draw(title: Str, board: Board) -> Text {
+pub fn draw(title: Str, board: Board, unit: Unit) -> Text {
   neck = board.neck
   [_, first_corner, last_corner, _] = board.corners()
   var sheet = Sheet(first_corner)
@@ -26,9 +26,9 @@ pub fn draw(title: Str, board: Board) -> Text {
   size = min(text_size, neck.least_spacing())
   for i, string in neck.strings {
     saddle = board.bridge.saddles[i]
-    var text = "{i + 1}: {fixed(to_float(string.length), 2)} mm"
+    var text = "{i + 1}: {unit.with_symbol(to_float(string.length), 2)}"
     if saddle.setback > 0 {
-      text.add(" + {fixed(to_float(saddle.setback), 2)} mm setback")
+      text.add(" + {unit.with_symbol(to_float(saddle.setback), 2)} setback")
     }
 
     sheet.label(Point { x: labels_x, y: saddle.at.y }, text, size)

@@ -51,8 +51,8 @@ fn Template.path_in(self, folder: Path) -> Path { "{folder}/{@name}" }
 fn templates(title: Str, built: board.Board, unit: Unit) -> List<Template> {
   [
     Template { name: "board.svg", svg: board_template.draw(title, built, unit) },
-    Template { name: "nut.svg", svg: nut_template.draw(title, built.neck) },
-    Template { name: "bridge.svg", svg: bridge_template.draw(title, built) },
+    Template { name: "nut.svg", svg: nut_template.draw(title, built.neck, unit) },
+    Template { name: "bridge.svg", svg: bridge_template.draw(title, built, unit) },
   ]
 }
 

@@ -2,13 +2,13 @@
 import ./neck { Neck, String }
 import ./plane { Point, Ray }
 import ./sheet { Sheet, text_size }
-import ./units { fixed, to_float }
+import ./units { Unit, to_float }
 
 // How much of the nut and of the board is drawn, in millimeters along the neck.
 const nut_depth = 5.0
 const board_depth = 20.0
 
-pub fn draw(title: Str, neck: Neck) -> Text {
+pub fn draw(title: Str, neck: Neck, unit: Unit) -> Text {
   first = neck.border(0)
   last = neck.border(neck.strings.size)
   var sheet = Sheet(first.start)
@@ -24,15 +24,18 @@ pub fn draw(title: Str, neck: Neck) -> Text {
     sheet.line(:string, string.path.start, end)
     sheet.polygon(:notch, notch_outline(neck, string))
 
-    thickness = fixed(to_float(string.thickness), 3)
-    along = fixed(first.start.distance_to(string.path.start), 2)
+    thickness = unit.number(to_float(string.thickness), 3)
+    along = unit.number(first.start.distance_to(string.path.start), 2)
     sheet.label(end.moved(2.0, 0.0), "{i + 1}: {thickness} wide, centered at {along}", size)
   }
 
-  face = fixed(first.start.distance_to(last.start), 2)
-  gap = fixed(to_float(neck.gap()), 3)
-  sheet.label(sheet.below(8.0), "Centers are in mm along the nut's face, which is {face} mm long.")
-  sheet.label(sheet.below(3.0), "Each gap is {gap} mm, measured square across the neck.")
+  face = unit.with_symbol(first.start.distance_to(last.start), 2)
+  gap = unit.with_symbol(to_float(neck.gap()), 3)
+  sheet.label(
+    sheet.below(8.0),
+    "Centers are in {unit.word} along the nut's face, which is {face} long.",
+  )
+  sheet.label(sheet.below(3.0), "Each gap is {gap}, measured square across the neck.")
   sheet.finish("{title}: nut")
 }
 

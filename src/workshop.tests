@@ -26,8 +26,8 @@ fn print_design(text: Str, unit: Unit = :millimeters) -> Printout {
   built = board.build(plan)
   Printout {
     board: board_template.draw("", built, unit),
-    nut: nut_template.draw("", built.neck),
-    bridge: bridge_template.draw("", built),
+    nut: nut_template.draw("", built.neck, unit),
+    bridge: bridge_template.draw("", built, unit),
     report: report.write(plan, built, unit),
   }
 }
