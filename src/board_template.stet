@@ -19,7 +19,7 @@ pub fn draw(title: Str, board: Board, unit: Unit) -> Text {
   draw_slots(edit sheet, board)
   number_frets(edit sheet, board)
   list_wires(edit sheet, board, unit)
-  sheet.finish("{title}: board")
+  sheet.finish("{title}: board", unit)
 }
 
 fn draw_slots(edit sheet: Sheet, board: Board) {

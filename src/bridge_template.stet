@@ -39,7 +39,7 @@ pub fn draw(title: Str, board: Board, unit: Unit) -> Text {
     "Lay the left line on the end of the board, and match the center lines.",
   )
   for caption in captions(board.bridge) { sheet.label(sheet.below(3.0), caption) }
-  sheet.finish("{title}: bridge")
+  sheet.finish("{title}: bridge", unit)
 }
 
 fn draw_travel(edit sheet: Sheet, bridge: Bridge) {

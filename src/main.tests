@@ -283,6 +283,18 @@ test "--out saves the templates, and prints the same report" with scenarios {
 
 const template_names: [Str; 3] = ["board.svg", "nut.svg", "bridge.svg"]
 
+test "--inches leaves no millimeters in the report or on a template, but for the title"
+    with scenarios {
+  input = one_piece_bass.replace("title Bass", "title 864 mm bass")
+  with_tool(() => {
+    expect run_command("--inches -o . -", input: input).stdout.count(" mm") == 1
+    for name in template_names {
+      svg = read_file(name) else panic("the template was saved")
+      expect svg.count(" mm") == 1 and svg.contains(">864 mm bass") and svg.contains("4 in long")
+    }
+  })
+}
+
 test "a template never replaces the design" with scenarios {
   name = each(template_names)
   with_tool(() => {

@@ -36,7 +36,7 @@ pub fn draw(title: Str, neck: Neck, unit: Unit) -> Text {
     "Centers are in {unit.word} along the nut's face, which is {face} long.",
   )
   sheet.label(sheet.below(3.0), "Each gap is {gap}, measured square across the neck.")
-  sheet.finish("{title}: nut")
+  sheet.finish("{title}: nut", unit)
 }
 
 // A notch runs in line with its string.

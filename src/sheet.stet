@@ -2,10 +2,9 @@
 import markup
 import unicode
 import ./plane { Point }
-import ./units
+import ./units { Unit }
 
 const page_margin = 8.0
-const ruler_centimeters = 10
 pub const text_size = 3.0
 
 // Styles are attributes, since the programs that drive laser cutters often ignore style sheets.
@@ -79,25 +78,30 @@ pub fn Sheet.label(
 // The point at the left of the drawing that's `gap` below everything in it.
 pub fn Sheet.below(self, gap: F64) -> Point { Point { x: @low.x, y: @high.y + gap } }
 
+// Its ticks are `spacing` millimeters apart, and `length` is what its caption says.
+data Ruler { length: Text, spacing: F64, divisions: Int, long_tick_every: Int }
+
+table ruler_for(unit: Unit) -> Ruler {
+  :millimeters => Ruler { length: "100 mm", spacing: 10.0, divisions: 10, long_tick_every: 5 }
+  :inches      => Ruler { length: "4 in", spacing: 6.35, divisions: 16, long_tick_every: 4 }
+}
+
 // Printers like to shrink a page to fit, so each sheet has a ruler to check it by.
-fn Sheet.ruler(edit self) {
+fn Sheet.ruler(edit self, ruler: Ruler) {
   start = @below(10.0)
-  @line(:ruler, start, start.moved(10.0 * F64(ruler_centimeters), 0.0))
-  for i in 0..=ruler_centimeters {
-    tick = start.moved(10.0 * F64(i), 0.0)
-    @line(:ruler, tick, tick.moved(0.0, if i % 5 == 0 { -3.0 } else { -1.5 }))
+  @line(:ruler, start, start.moved(ruler.spacing * F64(ruler.divisions), 0.0))
+  for i in 0..=ruler.divisions {
+    tick = start.moved(ruler.spacing * F64(i), 0.0)
+    @line(:ruler, tick, tick.moved(0.0, if i % ruler.long_tick_every == 0 { -3.0 } else { -1.5 }))
   }
 
-  @label(
-    start.moved(0.0, 4.0),
-    "Print at full size: this ruler is {10 * ruler_centimeters} mm long.",
-  )
+  @label(start.moved(0.0, 4.0), "Print at full size: this ruler is {ruler.length} long.")
 }
 
 // Adds the title and the ruler, and returns the SVG file.
-pub fn Sheet.finish(take self, title: Str) -> Text {
+pub fn Sheet.finish(take self, title: Str, unit: Unit) -> Text {
   @label(@low.moved(0.0, -8.0), title, size: 4.0)
-  @ruler()
+  @ruler(ruler_for(unit))
 
   corner = @low.moved(-page_margin, -page_margin)
   width = mm(@high.x + page_margin - corner.x)
