@@ -386,16 +386,17 @@ test "each template labels each string beside it, with the sizes that are drawn"
 }
 
 test "the board's template lists the report's wires, and both add them up" (made: Instrument) {
-  printed = print(made)
+  (unit, places, symbol) = each((Unit.millimeters, 1, "mm"), (Unit.inches, 2, "in"))
+  printed = print_design(made.each_design_text(), unit)
   rows = printed.rows("Each wire")
   for fret in 1..=made.fret_count() {
     lengths = rows.filter(row => row[0] == "{fret}").map(row => row[1]).join(" + ")
     expect [">", "> "].any(start => printed.board.contains("{start}{fret}: {lengths}<"))
   }
 
-  total = rows.sum(row => number(row[1])).to_fixed(1)
-  expect printed.board.contains(" {total} mm in all")
-  expect printed.report.contains("Fret wire    {total} mm")
+  total = rows.sum(row => number(row[1])).to_fixed(places)
+  expect printed.board.contains(" {total} {symbol} in all")
+  expect printed.report.contains("Fret wire    {total} {symbol}")
 }
 
 // The numbers on one line of the report's summary.
@@ -536,5 +537,33 @@ test "each template is full size, and no line runs off its page" (made: Instrume
       expect path.all(point => 0.0 < point.x - number(left) < number(width))
       expect path.all(point => 0.0 < point.y - number(top) < number(height))
     }
+  }
+}
+
+test "in inches, every line but the ruler is drawn in the same place on a full-size page" (
+  made: Instrument,
+) {
+  text = made.compensated(made.each_design_text())
+  (metric, inches) = (print_design(text), print_design(text, :inches))
+  pens = Pen.all.filter(pen => pen != :ruler).map(pen => pen.name)
+  for (before, svg) in [
+    (metric.board, inches.board),
+    (metric.nut, inches.nut),
+    (metric.bridge, inches.bridge),
+  ] {
+    expect paths(svg, pens) == paths(before, pens)
+
+    view = attribute(svg, "viewBox")
+    [left, top, width, height] = view.words().list() else panic("a viewBox has four numbers")
+    expect attribute(before, "viewBox").starts_with("{left} {top} ")
+    expect attribute(svg, "width") == "{width}mm" and attribute(svg, "height") == "{height}mm"
+  }
+}
+
+test "a wire that's cut in inches fills its slot, with under 0.01 in to spare" (made: Instrument) {
+  printed = print_design(made.each_design_text(), :inches)
+  rows = printed.rows("Each wire")
+  for at, slot in printed.slots() {
+    expect -2e-4 <= 25.4 * number(rows[at][1]) - slot[0].distance_to(slot[1]) <= 0.2542
   }
 }

@@ -33,3 +33,12 @@ printf 'bridge-spacing 10\nbridge-travel 8\nbridge-slant 60\n' >> fitted
 [ "$(grep -c ' 0.00  8.00$' report)" = 500 ]
 [ "$(grep -c ' 8.00  0.00$' report)" = 500 ]
 [ "$(grep -c 'class="travel"' templates/bridge.svg)" = 1000 ]
+
+# The largest two again, in inches.
+"$PROGRAM" dense --inches --out templates > report
+[ "$(tail -n 1 report)" = "60000  24.409  25.020  25.630" ]
+[ "$(grep -c 'class="fret"' templates/board.svg)" = 60000 ]
+
+"$PROGRAM" fitted --inches --out templates > report
+[ "$(grep -c ' 0.000  0.315$' report)" = 500 ]
+[ "$(grep -c ' 0.315  0.000$' report)" = 500 ]
