@@ -5,6 +5,7 @@ Lays out a fretboard for any tuning system and any mix of string lengths. It fit
     stet build
     tmp/main examples/fanned-seven.txt                  # prints the report
     tmp/main examples/just-guitar.txt --out tmp/just    # and saves the templates
+    tmp/main examples/fanned-seven.txt --inches         # gives the lengths in inches
 
 | Template | Shows |
 |-|-|
@@ -59,6 +60,12 @@ With `bridge-travel` alone, each saddle is in the middle of its unit's travel. W
 
 With any of these settings, or a setback, the report's Saddles table gives each cross's place, from where the nut crosses the center line. Across is positive toward the last string. With travel, it adds each saddle's room forward and back.
 
+## Inches
+
+`--inches` gives every length in the report and on the templates in inches, with one more decimal than it has in millimeters. Wires are rounded up to 0.01 in, and their total is the sum of those listed. Each template's ruler is 4 inches long, and a refusal for too little `bridge-travel` asks for inches. Other messages stay as they are.
+
+The option doesn't move anything on the board, or change how a design is read: a bare number there is still millimeters.
+
 ## What's proved, and what's tested
 
 Proved, for every board that's built:
@@ -66,7 +73,7 @@ Proved, for every board that's built:
 - Each string has exactly one position at each fret that was asked for, and belongs to exactly one piece of that fret. The pieces are in order, and none is empty or goes past the last string.
 - No slot crosses or touches another under the same string, or reaches the nut: on both sides of each string's strip of the board, each slot is past the nut and all of the earlier ones. That follows from the two checks below on a string's own places (see NOTES.md).
 - The notches run from one margin to the other, each is as wide as its string, and the gaps between them are equal and above zero. That's measured square across the neck. On a slanted nut, the strings' own edges are a little off those of the notches (see NOTES.md).
-- Given a slot's length to the nanometer, rounding it to a wire length never shortens it, and adds under 0.1 mm.
+- Given a slot's length to the nanometer, rounding it to a wire length never shortens it. It gives whole tenths of a millimeter, or hundredths of an inch with `--inches`, and adds less than one of those.
 - With `bridge-travel`, no saddle's room forward or back is negative, and the two add up to that travel.
 
 Given how far each cross is from a line at a one-piece bridge's slant, to the nanometer, it's proved that the front stops are put on one line, that no other place for it leaves more room for the saddle with the least, and that the travel is only found too short if no place would do. Measuring those distances, and drawing the stops, is only tested.
@@ -86,4 +93,5 @@ Only tested:
 - That a fret is split only when it has to be, into the fewest pieces with the least error, and that no wire is too steep. This is compared with trying every split, on parallel strings, on those instruments and on scales whose frets hold each other back (src/splits.tests).
 - That a design is refused for crossing frets only when no split would help, and after any other reason.
 - That no string touches another or hangs off the board. Each design is checked for that, and refused if one would. The check is tested on a range of cramped necks, and at its limits for a bridge's spacing, a setback and a narrow heel.
+- Showing lengths in inches. Generated instruments are printed in both units, to check that only the ruler's lines differ, that each listed wire fills its slot and is on the board's template, and that the travel that a refusal asks for is just enough. The other numbers, the captions and the ruler are checked on examples.
 - Reading the design, and that odd input doesn't crash it.
