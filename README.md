@@ -68,24 +68,27 @@ The option doesn't move anything on the board, or change how a design is read: a
 
 ## What's proved, and what's tested
 
+Here, a string's *strip* is the part of the board under it, out to the middle of each gap or to the board's edge. Its *own place* at a fret is the slot that it would get if it had a piece of wire to itself.
+
 Proved, for every board that's built:
-- The strings have the thicknesses, tunings and lengths of the design, as it was read.
+- The strings have the thicknesses, tunings and lengths that were read from the design. Working out an `auto` length is only tested.
 - Each string has exactly one position at each fret that was asked for, and belongs to exactly one piece of that fret. The pieces are in order, and none is empty or goes past the last string.
-- No slot crosses or touches another under the same string, or reaches the nut: on both sides of each string's strip of the board, each slot is past the nut and all of the earlier ones. That follows from the two checks below on a string's own places (see NOTES.md).
-- The notches run from one margin to the other, each is as wide as its string, and the gaps between them are equal and above zero. That's measured square across the neck. On a slanted nut, the strings' own edges are a little off those of the notches (see NOTES.md).
-- Given a slot's length to the nanometer, rounding it to a wire length never shortens it. It gives whole tenths of a millimeter, or hundredths of an inch with `--inches`, and adds less than one of those.
+- No slot crosses or touches another under the same string, or reaches the nut. That follows from the last two checks below. Slots may still be too close to saw, and the report's warning about that is only tested.
+- The notches run from one margin to the other, each is as wide as its string, and the gaps between them are equal and above zero. That's measured square across the neck. On a slanted nut, the gaps between the strings themselves can differ a little (see NOTES.md).
 - With `bridge-travel`, no saddle's room forward or back is negative, and the two add up to that travel.
 
-Given how far each cross is from a line at a one-piece bridge's slant, to the nanometer, it's proved that the front stops are put on one line, that no other place for it leaves more room for the saddle with the least, and that the travel is only found too short if no place would do. Measuring those distances, and drawing the stops, is only tested.
+Checked on every run, and proved to hold for every board that comes out:
+- Each position is where the line of its wire crosses its string, and its pitch error is within the tolerance. Strings don't share a wire that would be out of tune. If a wire under one string ever missed its point, the program would stop before it wrote anything.
+- Each string's own places are in order, past the nut. A design is refused if they aren't.
+- On both sides of a string's strip, no wire strays more than a quarter of the way from the string's own place toward the one before or after. Strings don't share a wire that would.
+
+Two steps are proved on their own. Measuring the lengths that go into them, and listing or drawing their answers, is only tested.
+- Rounding a slot's length to a wire's never shortens it. It gives whole tenths of a millimeter, or hundredths of an inch with `--inches`, and adds less than one of those.
+- A one-piece bridge's front stops are put on one line, where the saddle with the least room has as much as it can. The travel is only found too short if no place for that line would do.
 
 It's also proved that no file is written unless the board was built, and none without first checking that it isn't a design. Recognizing a design is only tested.
 
-Checked on every run, and proved to hold for every board that comes out:
-- Each position is where the line of its piece crosses its string, to the nanometer, and its pitch error is within the tolerance. A line that several strings would share is dropped if it's out of tune. If a line under one string ever missed its point, the program would stop before it wrote anything.
-- Each string's own places are in order, past the nut. A design is refused if they aren't.
-- No wire strays more than a quarter of the way from one of those places to the next. A line that would is dropped.
-
-The proofs stop at floating point. They take the program's word for a note's ideal point, for a string's strip and its own places, for where a line crosses a string or a strip's side, and for an error in cents. They don't cover running a string through its notch, or turning a line into a slot or a drawing, and they don't say that any design is accepted.
+The proofs don't cover the geometry, which is done in floating point. They take the program's word for a note's ideal point, for a string's strip and its own places, for where two lines cross, and for an error in cents. They don't say that a string runs through its notch, that the report and the templates show the board that was built, or that any design is accepted.
 
 Only tested:
 - All of that geometry, the drawings and the report. src/workshop.tests measures the SVGs of generated fanned, tapered instruments, all of which have to be accepted, apart from some with huge margins. It compares the pitches that they'd play with the scale and the report, and checks the wires, the ends of the slots, that no slots touch, the notches, the saddles, the strings' labels, the margins at the last fret, the warning about crowded frets and the size of the page.
