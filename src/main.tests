@@ -217,6 +217,15 @@ fn expect_refused(input: Str, message: Str, command: Str = "- --out templates") 
   })
 }
 
+fn without_inch_gauges() -> Text { fanned_seven.replace("in\n", "\n") }
+
+test "gauges that lack their inches are refused" with scenarios {
+  expect_refused(
+    without_inch_gauges(),
+    "line 4: a thickness under 0.15 needs its unit: write 0.010in or 0.010mm",
+  )
+}
+
 test "a bridge that's too wide for the heel is refused" with scenarios {
   expect_refused(
     replacement_neck.replace("43.9", "43").replace("11.1", "12.5") + "overhang 25",
