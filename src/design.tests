@@ -89,6 +89,32 @@ test "a length with too many decimals is told so" {
   expect complaint(setting.replace("X", "65.3846153")).contains("up to six decimals")
 }
 
+// Up to 0.3, which takes in every gauge in inches.
+type Millionths = Int where 1 <= it <= 300_000
+
+test "a thickness that could be in inches is never taken for millimeters unless it says so" (
+  drawn: Millionths,
+) {
+  number = units.Mm.units(each(drawn, 149_999, 150_000))
+  word = each("{number}", "+{number}0", "{number}".trim_prefix("0"), "{number.units}e-6")
+  line = each("string 700 X", "string 27in X open 1", "string 700 X setback 0.1 # in")
+  [bare, metric, inches] =
+    ["", "mm", "in"].map(unit => least + line.replace("X", word + unit)) else panic("that's three")
+
+  expect read(metric).strings[2].thickness == number
+  expect read(inches).strings[2].thickness == number.mul(units.Mm(25.4), :half_even)
+  if number >= 0.15 {
+    expect read(bare) == read(metric)
+  } else {
+    expect complaint(bare).starts_with("7: ")
+    expect complaint(bare).ends_with(" {word}in or {word}mm")
+  }
+}
+
+test "only a thickness needs its unit when it's small" {
+  expect read(least + "margin 0.1\noverhang 0.1\nstring 0.1 1 setback 0.1") succeeds
+}
+
 test "a bridge's spacing makes the heel's width optional" {
   spaced = least + "bridge-spacing 0.416in\n"
   expect read(spaced).bridge_spacing == 10.5664 and read(spaced).heel_width == 40
