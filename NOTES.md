@@ -35,7 +35,7 @@ None.
 - A fret that comes within 2 mm of the one before, or of the nut, gets a warning in the report, and is still drawn. That's the shortest distance between two slots under the same string.
 - A design is refused if any two strings would touch, if one would hang over the edge of the board, if the board would end within 1 mm of a saddle, if a string would splay by 1 in 2 or more, or if the fan is so steep that frets would nearly run along the strings.
 - If there's no other reason, a design is refused if a string's own places at two frets would meet or cross, or one would meet the nut. The end of the board is worked out first, from playable wires. Places that miss by any amount are only crowded, even if a drawing's 0.0001 mm can't show the gap.
-- `--out` makes its folder and replaces the three templates one at a time, with no journal. It writes nothing if the design is refused, or if a file that it would replace holds a whole design or can't be read.
+- `--out` makes its folder and replaces the three templates one at a time, with no journal. It writes nothing if the design is refused, or if a file that it would replace holds a whole design or can't be read. One whose gauges lack their units counts as whole.
 
 ### Fitting a bridge
 - With `bridge-spacing`, the saddles themselves are evenly spaced, even where an odd length puts one out of line. They're centered midway between the outer notches' centers.

@@ -31,7 +31,7 @@ The exit code is 1 for a design that can't be built, 2 for a wrong command line,
     equal 19
     frets 28
 
-Lengths are in millimeters, or in inches with `in`. Widths are measured square across the neck.
+Lengths are in millimeters, or in inches with `in`. A thickness under 0.15 needs its unit, as in `0.010in` or `0.1mm`, so that a gauge from a packet isn't taken for millimeters. Widths are measured square across the neck.
 
 | Setting | Means | Default |
 |-|-|-|

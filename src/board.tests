@@ -239,8 +239,8 @@ test "reaching a saddle comes before crossing, as a reason to refuse a design" {
 
 test "the steepest fan on the widest board is refused, and doesn't overflow" {
   expect board_of("""
-    string 50000 0.000001
-    string 100000 0.000001
+    string 50000 0.000001mm
+    string 100000 0.000001mm
     nut-width 98000.000003
     heel-width 98000.000003
     margin 49000

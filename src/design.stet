@@ -1,8 +1,11 @@
 // Reads a design file, which has one setting on each line. README.md lists the settings.
 import ./scale { Scale }
-import ./units { Cents, Length, Setback, Tolerance }
+import ./units { Cents, Length, Mm, Setback, Tolerance }
 
 const max_slant_degrees = 60.0
+
+// A thickness with no unit that's under this is likelier to be a gauge in inches than millimeters.
+const least_bare_thickness: Mm = 0.15
 
 pub data StringPlan {
   length: Length?,  // With none, its saddle is in line with those of the outer strings.
@@ -63,13 +66,23 @@ type Draft {
   bridge_slant: F64? = none,
 }
 
-pub fn read(text: Str) -> Design {
+pub fn read(text: Str) -> Design { read_with(text, least_bare_thickness) }
+
+// Whether the text is a whole design, even if its gauges still need their units.
+pub fn is_whole(text: Str) -> Bool {
+  _ = read_with(text, least_bare: 0) catch Mistake(_) { return false }
+  true
+}
+
+fn read_with(text: Str, least_bare: Mm) -> Design {
   var draft = Draft {}
   for index, line in text.trim_prefix("\u{feff}").lines() {
     words = line.words().list()
     comment = words.find_where(word => word.starts_with("#")) else words.size
     if comment == 0 { continue }
-    draft.set(words[0], words[1..comment]) catch e { fail Mistake { ..e, line: index + 1 } }
+    draft.set(words[0], words[1..comment], least_bare) catch e {
+      fail Mistake { ..e, line: index + 1 }
+    }
   }
 
   draft.finish()
@@ -77,9 +90,9 @@ pub fn read(text: Str) -> Design {
 
 fn mistake(take message: Text) -> Mistake { Mistake { message } }
 
-fn Draft.set(edit self, name: Str, values: [Str]) {
+fn Draft.set(edit self, name: Str, values: [Str], least_bare: Mm) {
   match name {
-    "string" => @strings.push(read_string(values))
+    "string" => @strings.push(read_string(values, least_bare))
     "title" => set_once(edit @title, name, values.join(" "))
     "nut-width" => set_once(edit @nut_width, name, read_length(only(name, values)))
     "heel-width" => set_once(edit @heel_width, name, read_length(only(name, values)))
@@ -144,7 +157,7 @@ fn only(name: Str, values: [Str]) -> Str {
   value
 }
 
-fn read_string(values: [Str]) -> StringPlan {
+fn read_string(values: [Str], least_bare: Mm) -> StringPlan {
   var open: u32 = 0, setback: Setback? = none
   match values {
     [_, _] => {}
@@ -160,7 +173,17 @@ fn read_string(values: [Str]) -> StringPlan {
   }
 
   length: Length? = if values[0] == "auto" { none } else { read_length(values[0]) }
-  StringPlan { length, thickness: read_length(values[1]), open, setback }
+  StringPlan { length, thickness: read_thickness(values[1], least_bare), open, setback }
+}
+
+fn read_thickness(word: Str, least_bare: Mm) -> Length {
+  thickness = read_length(word)
+  if Mm.read(word) is some(bare) and bare < least_bare {
+    limit = least_bare.text().without_trailing_zeros()
+    fail mistake("a thickness under {limit} needs its unit: write {word}in or {word}mm")
+  }
+
+  thickness
 }
 
 fn read_equal(values: [Str]) -> Scale {

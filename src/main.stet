@@ -76,9 +76,7 @@ fn save(folder: Path, files: [Template]) {
 // This goes by what's in the file, since a pipe doesn't say which file a design came from.
 fn holds_design(path: Path) -> Bool {
   if io.stat(path)?.kind is not some(:file) { return false }
-  text = io.read(path).utf8_lossy()
-  _ = design.read(text) catch design.Mistake(_) { return false }
-  true
+  design.is_whole(io.read(path).utf8_lossy())
 }
 
 fn read_source(name: cli.FileOrDash) -> Text {

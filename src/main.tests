@@ -322,6 +322,14 @@ test "a template never replaces a design that's piped in" with scenarios {
   })
 }
 
+test "a template never replaces a design whose gauges lack their inches" with scenarios {
+  with_tool(() => {
+    write_file("nut.svg", without_inch_gauges())
+    expect run_command("seven -o .") == refusal(2, "nut.svg would replace a design")
+    expect read_file("nut.svg") == without_inch_gauges()
+  })
+}
+
 test "a refused design leaves the old templates, and a good one replaces them" with scenarios {
   with_tool(() => {
     for name in template_names { write_file(name, "old") }
