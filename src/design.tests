@@ -47,6 +47,11 @@ test "a file from Windows reads the same" {
   expect read("\u{feff}" + least.replace("\n", "\r\n")) == read(least)
 }
 
+test "a string isn't lost after a comment or a title that ends in a lone CR or U+2028" {
+  before = each("# B\r", "title Pasted\u{2028}")
+  expect read(least + before + "string 700 3").strings.size == 3
+}
+
 test "equal steps may divide any interval" {
   expect read(least.replace("equal 12", "equal 9 702c")).scale.smallest_step() == 78.0
 }

@@ -53,6 +53,7 @@ const just_three_inches_report: Str = embed "reports/just-three-inches.txt"
 const left_handed_report: Str = embed "reports/left-handed.txt"
 const one_piece_bass_inches_report: Str = embed "reports/one-piece-bass-inches.txt"
 const one_piece_seven_report: Str = embed "reports/one-piece-seven.txt"
+const pasted_report: Str = embed "reports/pasted.txt"
 const replacement_neck_report: Str = embed "reports/replacement-neck.txt"
 const separate_units_report: Str = embed "reports/separate-units.txt"
 const setback_alone_report: Str = embed "reports/setback-alone.txt"
@@ -177,6 +178,13 @@ test "the whole report in inches for crowded frets" with scenarios {
   expect_report(input, close_frets_inches_report, "- --inches")
 }
 
+test "the whole report for a design with every kind of line ending" with scenarios {
+  input = "title Pasted\u{2028}string 650 0.3 # E\u{2029}string auto 0.4 # B\r"
+    + "string auto 0.6 # G\u{85}string auto 0.8 # D\u{b}string auto 1 # A\u{c}string 660 1.2\r\n"
+    + "nut-width 42\nheel-width 44\nequal 12\nfrets 2\n"
+  expect_report(input, pasted_report)
+}
+
 test "crowded frets get a warning" with scenarios {
   input = parallel("600", "600", "600").replace("equal 12", "equal 201")
   with_tool(() => {
@@ -223,6 +231,14 @@ test "gauges that lack their inches are refused" with scenarios {
   expect_refused(
     without_inch_gauges(),
     "line 4: a thickness under 0.15 needs its unit: write 0.010in or 0.010mm",
+  )
+}
+
+test "each kind of line ending counts once in a mistake's line number" with scenarios {
+  expect_refused(
+    "title Pasted\r\nstring 650 0.3 # E\rstring auto 0.4\u{2028}\nstring 660 0.149\n"
+      + "nut-width 42\nheel-width 44\nequal 12\nfrets 2\n",
+    "line 5: a thickness under 0.15 needs its unit: write 0.149in or 0.149mm",
   )
 }
 
