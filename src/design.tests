@@ -52,6 +52,44 @@ test "a string isn't lost after a comment or a title that ends in a lone CR or U
   expect read(least + before + "string 700 3").strings.size == 3
 }
 
+table Ending   | mark: Str {
+  lf           | "\n"
+  cr_lf        | "\r\n"
+  cr           | "\r"
+  vertical_tab | "\u{b}"
+  form_feed    | "\u{c}"
+  next_line    | "\u{85}"
+  line         | "\u{2028}"
+  paragraph    | "\u{2029}"
+}
+
+// The last comment's letters share bytes with some endings, and mustn't end its line.
+table Written | words: Str                    | strings: Int {
+  string      | "string 700 3"                | 1
+  remarked    | "string 700 3 # B"            | 1
+  blank       | " "                           | 0
+  comment     | "#"                           | 0
+  left_out    | "# Å…\u{2027}\t string 700 3" | 0
+}
+
+test "however the lines end, each string is read, and each line is counted once" (
+  after_title: Ending,
+  lines: List<(Written, Ending)>,
+) {
+  text = least
+    + "title Pasted"
+    + after_title.mark
+    + lines.map(((line, ending)) => line.words + ending.mark).join("")
+  expect read(text).title == "Pasted"
+  expect read(text).strings.size == 2 + lines.sum(((line, _)) => line.strings)
+  expect complaint(text + "width 3") == "{8 + lines.size}: 'width' isn't a setting"
+}
+
+test "two endings in a row make an empty line, unless they're CR and then LF" {
+  both = each(Ending.all).mark + each(Ending.all).mark
+  expect complaint(both + "width 3").starts_with(if both == "\r\n" { "2: " } else { "3: " })
+}
+
 test "equal steps may divide any interval" {
   expect read(least.replace("equal 12", "equal 9 702c")).scale.smallest_step() == 78.0
 }
