@@ -13,6 +13,7 @@ None.
 7. No slot crosses or touches another under the same string, or reaches the nut.
 8. Every saddle is at the `bridge-spacing` that I gave, and can reach its cross within its travel.
 9. `--inches` changes only how lengths are shown. The same designs are accepted, and every slot, notch and saddle is drawn in the same place.
+10. Every string that I write is on the board, or the design is refused.
 
 ## Other rules
 - A string's *own place* at a fret is the slot that it gets if it has a piece to itself: through its ideal point, following the fan, from one side of its strip of the board to the other.

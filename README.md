@@ -33,6 +33,8 @@ The exit code is 1 for a design that can't be built, 2 for a wrong command line,
 
 Lengths are in millimeters, or in inches with `in`. A thickness under 0.15 needs its unit, as in `0.010in` or `0.1mm`, so that a gauge from a packet isn't taken for millimeters. Widths are measured square across the neck.
 
+A line ends at LF, CR LF, a lone CR, a vertical tab, a form feed, U+0085, U+2028 or U+2029, in any mix. Each counts once in a message's line number.
+
 | Setting | Means | Default |
 |-|-|-|
 | `string LENGTH THICKNESS` | A string, treble side first (bass first for a left-handed neck). An inner string's length may be `auto`, which puts its saddle in line with the outer two. | two or more are needed |

@@ -7,6 +7,9 @@ const max_slant_degrees = 60.0
 // A thickness with no unit that's under this is likelier to be a gauge in inches than millimeters.
 const least_bare_thickness: Mm = 0.15
 
+// Besides LF, these end a line. CR LF comes before CR, so that it counts as one ending.
+const other_endings: [Str] = ["\r\n", "\r", "\u{b}", "\u{c}", "\u{85}", "\u{2028}", "\u{2029}"]
+
 pub data StringPlan {
   length: Length?,  // With none, its saddle is in line with those of the outer strings.
   thickness: Length,
@@ -76,7 +79,7 @@ pub fn is_whole(text: Str) -> Bool {
 
 fn read_with(text: Str, least_bare: Mm) -> Design {
   var draft = Draft {}
-  for index, line in text.trim_prefix("\u{feff}").lines() {
+  for index, line in with_lf_endings(text.trim_prefix("\u{feff}")).lines() {
     words = line.words().list()
     comment = words.find_where(word => word.starts_with("#")) else words.size
     if comment == 0 { continue }
@@ -86,6 +89,11 @@ fn read_with(text: Str, least_bare: Mm) -> Design {
   }
 
   draft.finish()
+}
+
+fn with_lf_endings(take text: Text) -> Text {
+  for ending in other_endings { text = text.replace(ending, "\n") }
+  text
 }
 
 fn mistake(take message: Text) -> Mistake { Mistake { message } }
