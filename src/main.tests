@@ -49,6 +49,7 @@ const close_frets_inches_report: Str = embed "reports/close-frets-inches.txt"
 const dulcimer_inches_report: Str = embed "reports/dulcimer-inches.txt"
 const fanned_six_inches_report: Str = embed "reports/fanned-six-inches.txt"
 const fanned_six_report: Str = embed "reports/fanned-six.txt"
+const just_guitar_report: Str = embed "reports/just-guitar.txt"
 const just_three_inches_report: Str = embed "reports/just-three-inches.txt"
 const left_handed_report: Str = embed "reports/left-handed.txt"
 const one_piece_bass_inches_report: Str = embed "reports/one-piece-bass-inches.txt"
@@ -183,6 +184,11 @@ test "the whole report for a design with every kind of line ending" with scenari
     + "string auto 0.6 # G\u{85}string auto 0.8 # D\u{b}string auto 1 # A\u{c}string 660 1.2\r\n"
     + "nut-width 42\nheel-width 44\nequal 12\nfrets 2\n"
   expect_report(input, pasted_report)
+}
+
+test "the whole report for just intonation, whose pieces follow the fan where they can"
+    with scenarios {
+  expect_report(just_guitar, just_guitar_report)
 }
 
 test "crowded frets get a warning" with scenarios {
