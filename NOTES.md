@@ -14,13 +14,16 @@ None.
 8. Every saddle is at the `bridge-spacing` that I gave, and can reach its cross within its travel.
 9. `--inches` changes only how lengths are shown. The same designs are accepted, and every slot, notch and saddle is drawn in the same place.
 10. Every string that I write is on the board, or the design is refused.
+11. Following the fan never adds a piece, or raises the worst error.
 
 ## Other rules
 - A string's *own place* at a fret is the slot that it gets if it has a piece to itself: through its ideal point, following the fan, from one side of its strip of the board to the other.
 - A wire that strings share, even a whole straight fret, is playable only if it keeps two limits:
   - It leans no further than the nut or the bridge does, or 15° if both are squarer.
   - Under each of its strings, it strays at most a quarter of the way from the string's own place toward its own place at the fret before, or at the fret after. That's measured in millimeters along both sides of the strip. The nut comes before fret 1, and the last fret has no such limit toward the bridge.
-- A wire's line is the playable one whose worst pitch error is least, so a wire that's held back isn't split if it's still in tune. Of the splits with the fewest pieces, the one with the least worst error is used.
+- A wire's line is the playable one whose worst pitch error is least, so a wire that's held back isn't split if it's still in tune.
+- Of the splits with the fewest pieces, the one with the least worst error is used, to 0.001 cent. A tie goes to the split whose pieces' leans from the fan add up to the least. If that ties too, each piece in turn, from string 1's side, takes as many strings as it can.
+- A piece's *lean from the fan* is the greatest angle between it and the own place of any string over it. That's measured to 0.0001°, and then rounded to a whole degree, with a half going up.
 - Pitch errors are rounded to 0.001 cent before they're compared with the tolerance, and an error equal to it is allowed. They come from geometry alone, and leave out a string's stiffness and stretch.
 - The tolerance has to be under half of the scale's smallest step, so that a fret is nearer to its own note than to the next.
 - Notes have to be at least 0.1 cent apart. Lengths have at most six decimals, and are at most 100 m.

@@ -1,6 +1,6 @@
 # Fanned fretboard templates
 
-Lays out a fretboard for any tuning system and any mix of string lengths. It fits a straight fret through each row of ideal stopping points, and splits a fret that would put a string too far out of tune. A wire that strings share may stray at most a quarter of the way toward the fret before or after, so slots never cut through each other. It prints each fret's position, wire length and pitch error, and draws full-size templates.
+Lays out a fretboard for any tuning system and any mix of string lengths. It fits a straight fret through each row of ideal stopping points, and splits a fret that would put a string too far out of tune. A wire that strings share may stray at most a quarter of the way toward the fret before or after, so slots never cut through each other. Of equally good splits, it uses the one whose pieces follow the fan best. It prints each fret's position, wire length and pitch error, and draws full-size templates.
 
     stet build
     tmp/main examples/fanned-seven.txt                  # prints the report
@@ -83,6 +83,7 @@ Checked on every run, and proved to hold for every board that comes out:
 - Each position is where the line of its wire crosses its string, and its pitch error is within the tolerance. Strings don't share a wire that would be out of tune. If a wire under one string ever missed its point, the program would stop before it wrote anything.
 - Each string's own places are in order, past the nut. A design is refused if they aren't.
 - On both sides of a string's strip, no wire strays more than a quarter of the way from the string's own place toward the one before or after. Strings don't share a wire that would.
+- Moving a fret's splits to follow the fan never adds a piece, or raises the worst error.
 
 Two steps are proved on their own. Measuring the lengths that go into them, and listing or drawing their answers, is only tested.
 - Rounding a slot's length to a wire's never shortens it. It gives whole tenths of a millimeter, or hundredths of an inch with `--inches`, and adds less than one of those.
@@ -96,6 +97,7 @@ Only tested:
 - All of that geometry, the drawings and the report. src/workshop.tests measures the SVGs of generated fanned, tapered instruments, all of which have to be accepted, apart from some with huge margins. It compares the pitches that they'd play with the scale and the report, and checks the wires, the ends of the slots, that no slots touch, the notches, the saddles, the strings' labels, the margins at the last fret, the warning about crowded frets and the size of the page.
 - That the saddles are at the bridge's spacing and slant, that a setback moves only its cross, and the heel's width and margins. Those instruments are measured with and without a bridge's settings, along with each saddle's travel and the travel that a refusal asks for. The front stops' 1 mm from the board is tested at its limit.
 - That a fret is split only when it has to be, into the fewest pieces with the least error, and that no wire is too steep. This is compared with trying every split, on parallel strings, on those instruments and on scales whose frets hold each other back (src/splits.tests).
+- That a tie between splits goes to the one that leans least from the fan. This is compared with ranking every split, on up to twelve strings (src/lean.tests).
 - That a design is refused for crossing frets only when no split would help, and after any other reason.
 - That no string touches another or hangs off the board. Each design is checked for that, and refused if one would. The check is tested on a range of cramped necks, and at its limits for a bridge's spacing, a setback and a narrow heel.
 - Showing lengths in inches. Generated instruments are printed in both units, to check that only the ruler's lines differ, that each listed wire fills its slot and is on the board's template, and that the travel that a refusal asks for is just enough. The other numbers, the captions and the ruler are checked on examples.

@@ -2,6 +2,7 @@
 // `fit` only proposes lines. One is accepted here if it keeps all of its strings in tune, and is
 // within their leeway.
 import ./fit { Target }
+import ./lean
 import ./neck { Neck, String }
 import ./plane { Line }
 import ./units { Cents, Length, Tolerance, pitch_error, to_float }
@@ -67,7 +68,8 @@ spec fn held_back(pieces: [Piece], row: [Target]) -> Bool {
   }
 }
 
-// Uses as few pieces as it can, and of the ways to do that, one whose worst error is least.
+// Uses as few pieces as it can. Of the ways to do that whose worst error is least, it takes the one
+// that leans least from the fan.
 pub fn place(neck: Neck, row: [Target], tolerance: Tolerance) -> Fret {
   claim in_tune(result.stops, row, tolerance)
   claim one_wire_each(result.pieces, row.size)
@@ -82,7 +84,38 @@ pub fn place(neck: Neck, row: [Target], tolerance: Tolerance) -> Fret {
     best = other
   }
 
-  best
+  if best.is_split() { follow_fan(neck, row, tolerance, best) } else { best }
+}
+
+// Moves the splits of `longest`, whose pieces are each as long as they can be for its worst error.
+fn follow_fan(neck: Neck, row: [Target], tolerance: Tolerance, longest: Fret) -> Fret {
+  // It never adds a piece, or raises the worst error.
+  claim result.pieces.size <= longest.pieces.size
+  claim every stop in result.stops { stop.error().abs() <= longest.worst_error() }
+
+  claim in_tune(result.stops, row, tolerance)
+  claim one_wire_each(result.pieces, row.size)
+  claim on_their_wires(result.stops, result.pieces, row)
+  claim held_back(result.pieces, row)
+
+  worst = longest.worst_error()
+  sizes = lean.least_split(row.size, longest.pieces.map(piece => piece.first), (first, end) => {
+    run = try whole_run(neck, row[first..end], tolerance, worst)
+    lean.from_fan(run.line, row[first..end])
+  })
+
+  var stops = List<Stop>(), pieces = List<Piece>()
+  while stops.size < row.size {
+    invariant one_wire_each(pieces, stops.size) and on_their_wires(stops, pieces, row)
+
+    first = stops.size
+    run = whole_run(neck, row[first..first + sizes[pieces.size]], tolerance, worst)
+      else panic("the search tried each of its pieces")
+    stops.extend(run.stops)
+    pieces.push(Piece { first, end: stops.size, line: run.line })
+  }
+
+  Fret { stops, pieces }
 }
 
 // A line that suits some strings suits any part of them, so it's never worse to take a longer
@@ -130,6 +163,20 @@ fn longest_run(neck: Neck, row: [Target], tolerance: Tolerance) -> Run {
   for size in 2..row.size { run = straight_run(neck, row[..size], tolerance) else break }
 
   run
+}
+
+// One line for all of `row`, or none if it would leave an error above `worst`. The line is fitted
+// for `tolerance`, so that any run that's been found before is found again.
+fn whole_run(neck: Neck, row: [Target], tolerance: Tolerance, worst: Cents) -> Run? {
+  require row.size > 0
+  claim if result is some(run) { in_tune(run.stops, row, tolerance) and on_its_line(run, row) }
+  claim if result is some(run) {
+    every target in row { target.leeway.holds(run.line) }
+      and every stop in run.stops { stop.error().abs() <= worst }
+  }
+
+  run = if row is [lone] { lone_run(lone) } else { try straight_run(neck, row, tolerance) }
+  if run.stops.all(stop => stop.error().abs() <= worst) { run } else { none }
 }
 
 // A string with a wire of its own is exactly in tune.

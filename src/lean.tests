@@ -2,11 +2,10 @@
 // takes each piece's line from `fit`, and splits.tests checks those.
 import ./board { Board }
 import ./design
-import ./fit { Target }
 import ./instrument { Instrument, Small }
 import ./leeway { Strip }
-import ./plane { Line }
-import ./samples { just_guitar, partch_guitar }
+import ./neck
+import ./samples { just_guitar, only_note, parallel, partch_guitar }
 import ./units { Cents, Tolerance, pitch_error, to_float, to_mm }
 
 // A piece under `strings` strings. `error` is its worst, and `lean` is in degrees from the fan.
@@ -99,4 +98,14 @@ test "the split that leans least is used on twelve strings" (bends: [Small; 12],
   strings = List.filled_by(12, i => "string {640 + fan * i + bends[i] / 4} 0.5\n").join("")
   rest = "nut-width 89\nheel-width 89\nequal 2\nfrets 2\ntolerance {each(0, 1, 3)}"
   expect_best_ranked(strings + rest)
+}
+
+test "a lean of half a degree goes up, though the fitted line is a hair short of it" {
+  // The whole fan is at the bridge's slant, and the wire is held to 15 degrees.
+  (slant, lean) = each((0.5, 15), (0.501, 14), (7.5, 8), (-7.5, 23), (-7.499, 22))
+  bridge = "bridge-spacing 10\nbridge-travel 8\nbridge-slant {slant}"
+  strung = neck.lay_out(design.read(parallel("600", "600", "600", bridge)))
+  row = [only_note(strung, 0, 310), only_note(strung, 1, 300)]
+  line = fit.best_line(row, strung.max_slant(), 100.0) else panic("the notes are near each other")
+  expect from_fan(line, row) == lean
 }
