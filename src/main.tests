@@ -47,6 +47,7 @@ test "the whole report for a board with one straight fret and one that's split" 
 
 const close_frets_inches_report: Str = embed "reports/close-frets-inches.txt"
 const dulcimer_inches_report: Str = embed "reports/dulcimer-inches.txt"
+const equal_slots_inches_report: Str = embed "reports/equal-slots-inches.txt"
 const fanned_six_inches_report: Str = embed "reports/fanned-six-inches.txt"
 const fanned_six_report: Str = embed "reports/fanned-six.txt"
 const just_guitar_report: Str = embed "reports/just-guitar.txt"
@@ -58,6 +59,7 @@ const pasted_report: Str = embed "reports/pasted.txt"
 const replacement_neck_report: Str = embed "reports/replacement-neck.txt"
 const separate_units_report: Str = embed "reports/separate-units.txt"
 const setback_alone_report: Str = embed "reports/setback-alone.txt"
+const thin_wire_report: Str = embed "reports/thin-wire.txt"
 
 fn expect_report(input: Str, stdout: Str, command: Str = "- --out templates") {
   with_tool(() => {
@@ -189,6 +191,35 @@ test "the whole report for a design with every kind of line ending" with scenari
 test "the whole report for just intonation, whose pieces follow the fan where they can"
     with scenarios {
   expect_report(just_guitar, just_guitar_report)
+}
+
+test "the whole report in inches for equal slots under unequal strings" with scenarios {
+  input = """
+    string 25.5in 0.016in
+    string 25.5in 0.022in
+    string 25.5in 0.028in
+    string 25.5in 0.034in
+    nut-width 1.5in
+    heel-width 1.5in
+    equal 12
+    frets 12
+    """
+  expect_report(input, equal_slots_inches_report, "- --inches")
+}
+
+test "the whole report for equal slots under very thin strings" with scenarios {
+  input = """
+    title Thin wire
+    string 635 0.1mm
+    string 635 0.15
+    string 635 0.004in
+    string 635 0.7
+    nut-width 38.1
+    heel-width 38.1
+    equal 12
+    frets 14
+    """
+  expect_report(input, thin_wire_report)
 }
 
 test "crowded frets get a warning" with scenarios {
