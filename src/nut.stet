@@ -27,9 +27,9 @@ pub fn notches(width: Length, margin: Length, thicknesses: [Length]) -> List<Not
     every i in 1..cut.size { cut[i - 1].end < cut[i].start }
   }
 
-  // The outer strings are at the margins. The far one takes the nanometers that don't divide.
+  // The outer strings are exactly at the margins.
   claim if result is some(cut) {
-    cut[0].start == margin and 0 <= (width - margin - cut[cut.size - 1].end).units < cut.size - 1
+    cut[0].start == margin and cut[cut.size - 1].end == width - margin
   }
 
   claim if result is some(cut) {
