@@ -33,7 +33,7 @@ None.
 - Without `bridge-spacing`, the outer strings keep their margins at the last fret, and the board's edges run parallel to them. At the line between their saddles, the strings' centers are evenly spaced.
 - `perpendicular` counts frets from the scale's root, whatever the strings are tuned to.
 - A piece of a split fret ends in the middle of the gap between two strings, measured square across the neck. Pieces under different strings may meet end to end.
-- Wire lengths are flat slot lengths, rounded up to 0.1 mm, or to 0.01 in with `--inches`, with nothing added for a radius or for trimming.
+- Wire lengths are flat slot lengths, measured to the nanometer and rounded up to 0.1 mm, or to 0.01 in with `--inches`, with nothing added for a radius or for trimming. A slot that's exactly a whole number of those gets just that length.
 - The end of the board follows the fan, `overhang` past the furthest tip of any slot.
 - A slant is positive if the last string's end is nearer to the bridge.
 - A fret that comes within 2 mm of the one before, or of the nut, gets a warning in the report, and is still drawn. That's the shortest distance between two slots under the same string.

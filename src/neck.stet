@@ -61,7 +61,9 @@ pub table NeckError | message: Str {
 pub spec fn evenly_strung(strings: [String], plans: [StringPlan]) -> Bool {
   strings.size == plans.size
     and every i in 0..plans.size {
-      strings[i].notch.end - strings[i].notch.start == plans[i].thickness
+      strings[i].notch.parts == plans.size - 1
+        and strings[i].notch.end - strings[i].notch.start
+          == plans[i].thickness.units * strings[i].notch.parts
     }
     and every i in 1..plans.size {
       0 < strings[i].notch.start - strings[i - 1].notch.end
@@ -79,15 +81,14 @@ pub spec fn as_planned(strings: [String], plans: [StringPlan]) -> Bool {
   }
 }
 
-// The notches run from one margin to the other, short of it by under a nanometer for each gap.
+// The notches run exactly from one margin to the other.
 pub spec fn margin_to_margin(neck: Neck, design: Design) -> Bool {
-  last = neck.strings.size - 1
-  far = design.nut_width - design.margin
+  (first, last) = (neck.strings[0].notch, neck.strings[neck.strings.size - 1].notch)
   neck.nut_width == design.nut_width
-    and neck.strings[0].notch.start == design.margin
-    and (far - neck.strings[last].notch.end).units < last
+    and first.start == design.margin.units * first.parts
+    and last.end == (design.nut_width - design.margin).units * last.parts
     and every string in neck.strings {
-      design.margin <= string.notch.start and string.notch.end <= far
+      first.start <= string.notch.start and string.notch.end <= last.end
     }
 }
 
@@ -282,8 +283,11 @@ fn any_touch(strings: [String], saddles: [Point]) -> Bool {
   false
 }
 
-// The gap between the edges of any two neighboring strings at the nut.
-pub fn Neck.gap(self) -> Mm { @strings[1].notch.start - @strings[0].notch.end }
+// The gap between the edges of any two neighboring strings at the nut, in whole nanometers.
+pub fn Neck.gap(self) -> Mm {
+  (first, second) = (@strings[0].notch, @strings[1].notch)
+  Mm.units((second.start - first.end) / first.parts)
+}
 
 // The least distance across the neck between two strings' centers, at the nut or the bridge.
 pub fn Neck.least_spacing(self) -> F64 {
