@@ -74,6 +74,12 @@ test "a slanted wire is exact where it's 5/4 of the width" (
   expect wires(built, 12, unit) == [quarter * 5]
 }
 
+test "a slanted wire is exact over auto strings whose lengths aren't whole nanometers" {
+  strings = Strings { gauges: [7; 9], extra: 6 }.lines("800", "auto", "970.5653")
+  rest = "nut-width 4.72in\nheel-width 4.72in\nequal 12\nfrets 12\nperpendicular 0"
+  expect wires(board_of(strings + rest), 12, :inches) == [149.86]  // 5.9 in
+}
+
 test "each piece of a split fret gets its slot's true length, rounded up" (
   strings: Strings,
   unit: Unit,

@@ -2,13 +2,17 @@
 import ./leeway { Leeway }
 import ./neck { String }
 import ./plane { Line, Point }
-import ./units { Length, cents_per_octave, to_float }
+import ./units { Length, cents_per_octave, float_error, to_float }
 
 // The search stops this near the best error, in cents. Errors are reported to 0.001.
 const precision = 1e-6
 
-// A note is in tune when `ideal` of its string vibrates.
-pub data Target { string: String, ideal: Length, leeway: Leeway }
+// On less of a string than this, in millimeters, a nanometer's rounding can show as a pitch error.
+const least_exact_length: Length = 10
+
+// A note is in tune when `ideal` of its string vibrates. That's rounded to the nanometer, and
+// `exact` is its stopping point with no rounding.
+pub data Target { string: String, ideal: Length, exact: Point, leeway: Leeway }
 
 // Where stopping the string would make the note this many cents sharp.
 fn Target.point(self, cents: F64) -> Point {
@@ -24,10 +28,26 @@ data Bounds { flats: List<Point> = [], sharps: List<Point> = [] }
 pub fn best_line(row: [Target], max_slant: F64, max_error: F64) -> Line? {
   require row.size >= 2
 
+  if exact_line(row, max_slant) is some(line) { return line }
+
   // Most wires don't have to be held back, and the search is several times faster without that.
   free = try best_within(row, Bounds {}, max_slant, max_error)
   if row.all(target => target.leeway.allows(free)) { return free }
   best_within(row, leeway_bounds(row), max_slant, max_error)
+}
+
+// The playable line through every exact point, if there is one. The search works from rounded
+// lengths, so it could miss this by a nanometer, and change a length's last digit.
+fn exact_line(row: [Target], max_slant: F64) -> Line? {
+  (first, last) = (row[0].exact, row[row.size - 1].exact)
+  line = Line.through(first, Line.between(first, last).slant.clamp(-max_slant, max_slant))
+  suits = row.all(target => {
+    target.ideal >= least_exact_length
+      and (line.at(target.exact.y).x - target.exact.x).abs() < float_error
+      and target.leeway.allows(line)
+  })
+
+  if suits { line } else { none }
 }
 
 fn leeway_bounds(row: [Target]) -> Bounds {

@@ -64,3 +64,9 @@ test "there's no line where two strings' leeways don't meet, whatever error is a
   row[1].leeway.before = Line { x: 296.0, slant: 0.0 }
   expect best_line(row, 1.0, each(1.0, 100.0, 20_000.0)) is none
 }
+
+test "two very short strings get the line through their rounded points" {
+  var row = square_row([1, 2])
+  row[0].exact.x += 8e-7
+  expect worst_error(row, fitted(row, 1.0)) < 1e-5
+}

@@ -11,12 +11,14 @@ import ./units { Cents, Tolerance, pitch_error, to_float, to_mm }
 // A piece under `strings` strings. `error` is its worst, and `lean` is in degrees from the fan.
 data Wire { strings: Int, line: Line, error: Cents, lean: Int }
 
-fn row_at(built: Board, number: Int) -> List<Target> {
+fn row_at(plan: design.Design, built: Board, number: Int) -> List<Target> {
   List.filled_by(built.neck.strings.size, i => {
     string = built.neck.strings[i]
     places = built.frets.map(placed => built.neck.own_place(string, placed.stops[i].ideal))
     strip = Strip { sides: built.neck.sides(i), places: [built.neck.nut] + places }
-    Target { string, ideal: built.frets[number - 1].stops[i].ideal, leeway: strip.leeway(number) }
+    ideal = built.frets[number - 1].stops[i].ideal
+    exact = string.at_share(plan.scale.sounding_share(string.open, u32(number)))
+    Target { string, ideal, exact, leeway: strip.leeway(number) }
   })
 }
 
@@ -62,7 +64,7 @@ fn expect_best_ranked(text: Str) {
   plan = design.read(text)
   built = board.build(plan)
   for index, placed in built.frets {
-    splits = every_split(row_at(built, index + 1), built.neck.max_slant(), plan.tolerance)
+    splits = every_split(row_at(plan, built, index + 1), built.neck.max_slant(), plan.tolerance)
     best = splits.min_by(
       split => (
         split.size,

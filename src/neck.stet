@@ -15,12 +15,23 @@ const easy_slant_degrees = 15.0
 // Keeps strings and frets from running alongside each other, where they'd have no clear crossing.
 const max_skew = 0.5
 
-pub data String { path: Ray, length: Length, thickness: Length, open: u32, notch: Notch }
+// An auto string's `length` is rounded to the nanometer, and its `exact_length` isn't.
+pub data String {
+  path: Ray,
+  length: Length,
+  exact_length: F64,
+  thickness: Length,
+  open: u32,
+  notch: Notch,
+}
 
 pub fn String.saddle(self) -> Point { @path.at(to_float(@length)) }
 
 // Where to stop the string so that `sounding` millimeters of it vibrate.
 pub fn String.stopped_at(self, sounding: F64) -> Point { @path.at(to_float(@length) - sounding) }
+
+// Where to stop the string so that exactly this share of it vibrates.
+pub fn String.at_share(self, share: F64) -> Point { @path.at(@exact_length * (1.0 - share)) }
 
 // The string's edge toward the first string's side if `side` is -1, or the last one's if it's 1.
 fn String.edge(self, side: F64) -> Ray {
@@ -191,9 +202,10 @@ fn aim_for(design: Design, plan: StringPlan, start: Point, on_bridge: Point) -> 
 
 fn stretch(plan: StringPlan, notch: Notch, start: Point, aim: Point) -> String {
   if splays_too_much(start, aim) { fail NeckError.too_splayed }
-  length =
-    plan.length else Length.of(units.to_mm(start.distance_to(aim))) else fail NeckError.too_long
-  String { path: Ray.toward(start, aim), length, thickness: plan.thickness, open: plan.open, notch }
+  exact_length = plan.length.map(given => to_float(given)) else start.distance_to(aim)
+  length = plan.length else Length.of(units.to_mm(exact_length)) else fail NeckError.too_long
+  path = Ray.toward(start, aim)
+  String { path, length, exact_length, thickness: plan.thickness, open: plan.open, notch }
 }
 
 fn heel_for(design: Design, first: String, last: String) -> Heel? {

@@ -13,6 +13,9 @@ pub type Setback = Mm where 0 <= it <= 100_000
 pub type Cents = Decimal(3)
 pub type Tolerance = Cents where it >= 0
 
+// A picometer, in millimeters. Lengths that differ by less than this differ only by float error.
+pub const float_error = 1e-9
+
 pub const cents_per_octave = 1200.0
 const mm_per_inch: Mm = 25.4
 
