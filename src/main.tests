@@ -53,6 +53,8 @@ const fanned_six_report: Str = embed "reports/fanned-six.txt"
 const just_guitar_report: Str = embed "reports/just-guitar.txt"
 const just_three_inches_report: Str = embed "reports/just-three-inches.txt"
 const left_handed_report: Str = embed "reports/left-handed.txt"
+const mirrored_inches_report: Str = embed "reports/mirrored-inches.txt"
+const mirrored_report: Str = embed "reports/mirrored.txt"
 const one_piece_bass_inches_report: Str = embed "reports/one-piece-bass-inches.txt"
 const one_piece_seven_report: Str = embed "reports/one-piece-seven.txt"
 const pasted_report: Str = embed "reports/pasted.txt"
@@ -220,6 +222,35 @@ test "the whole report for equal slots under very thin strings" with scenarios {
     frets 14
     """
   expect_report(input, thin_wire_report)
+}
+
+test "the whole report in inches for saddles that are halfway between digits" with scenarios {
+  input = """
+    string 25in 0.012in
+    string auto 0.012in
+    string auto 0.012in
+    string 25in 0.012in
+    nut-width 1.625in
+    margin 0.125in
+    bridge-spacing 0.375in
+    equal 12
+    frets 2
+    """
+  expect_report(input, mirrored_inches_report, "- --inches")
+}
+
+test "the whole report in millimeters for saddles that are halfway between digits" with scenarios {
+  input = """
+    string 650 0.5
+    string auto 0.5
+    string auto 0.5
+    string 650 0.5
+    nut-width 42
+    bridge-spacing 10.25
+    equal 12
+    frets 2
+    """
+  expect_report(input, mirrored_report)
 }
 
 test "crowded frets get a warning" with scenarios {

@@ -42,6 +42,11 @@ test "an odd sixteenth of an inch is rounded away from zero, whatever the float 
   expect Unit.inches.number(-millimeters, 2) == "-{text}"
 }
 
+test "millimeters that are halfway are rounded away from zero, whatever the float error" {
+  expect [5.005, -5.005, 56.675].map(value => Unit.millimeters.number(value, 2))
+    == ["5.01", "-5.01", "56.68"]
+}
+
 test "rounding up leaves a whole step alone, but not a nanometer more" {
   expect Unit.millimeters.round_up(31.7) == 31.7 and Unit.millimeters.round_up(31.700001) == 31.8
   expect Unit.inches.round_up(31.75) == read_length("1.25in")

@@ -4,7 +4,7 @@ Frets        2 straight, 17 split
 Worst error  0.332 cents, of 2.000 allowed
 Fret wire    1016.3 mm, with nothing added for trimming
 Nut          slants -12.6°, with 6.690 mm between strings
-Bridge       slants 16.4°, with the outer strings 56.67 mm apart
+Bridge       slants 16.4°, with the outer strings 56.68 mm apart
 
 Strings, in mm. A notch's center is measured square from string 1's edge of the nut.
 string  length  thickness   notch
