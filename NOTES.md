@@ -34,6 +34,7 @@ None.
 - `perpendicular` counts frets from the scale's root, whatever the strings are tuned to.
 - A piece of a split fret ends in the middle of the gap between two strings, measured square across the neck. Pieces under different strings may meet end to end.
 - Wire lengths are flat slot lengths, measured to the nanometer and rounded up to 0.1 mm, or to 0.01 in with `--inches`, with nothing added for a radius or for trimming. A slot that's exactly a whole number of those gets just that length.
+- Where a length is rounded to the nearest, in the report or a template's label, one that's exactly halfway goes away from zero. So 5.125 mm is 5.13 on one side of the center line and -5.13 on the other, and 3/16 in is 0.188 and -0.188. A fret's distance from the nut is measured to the nanometer first.
 - The end of the board follows the fan, `overhang` past the furthest tip of any slot.
 - A slant is positive if the last string's end is nearer to the bridge.
 - A fret that comes within 2 mm of the one before, or of the nut, gets a warning in the report, and is still drawn. That's the shortest distance between two slots under the same string.
@@ -56,5 +57,5 @@ None.
 
 ### Inches
 - A wire and the travel that's needed are rounded up from their true lengths, so either can be a little shorter or longer in inches than it's listed in millimeters.
-- Any other length is measured to the nanometer, and then rounded to the nearest. A tie goes away from zero, so 3/16 in is 0.188 on one side of the center line and -0.188 on the other.
+- Any other length in inches is measured to the nanometer before it's rounded to the nearest.
 - The title is printed as it's written, even if it says "mm".

@@ -84,12 +84,9 @@ fn middle_of(travel: Length) -> Room {
 // How far string i's cross is behind a line at this slant through the first saddle, before setback.
 // It's in whole nanometers, so that float error can't push a saddle past a stop that it sits on.
 fn offset(design: Design, neck: Neck, i: Int, slant: F64) -> Mm {
-  (plan, string) = (design.strings[i], neck.strings[i])
-
-  // An auto string's length was rounded, but its saddle is exactly in line.
-  saddle = if plan.length is none { string.path.meet(neck.bridge) } else { string.saddle() }
+  saddle = neck.strings[i].saddle()
   line = Line.through(neck.strings[0].saddle(), slant)
-  units.to_mm(saddle.x - line.at(saddle.y).x) + (plan.setback else 0)
+  units.to_mm(saddle.x - line.at(saddle.y).x) + (design.strings[i].setback else 0)
 }
 
 // With the front stops at `stops`, each saddle can slide at least `least` both ways from its cross.

@@ -26,7 +26,7 @@ pub fn draw(title: Str, board: Board, unit: Unit) -> Text {
   size = min(text_size, neck.least_spacing())
   for i, string in neck.strings {
     saddle = board.bridge.saddles[i]
-    var text = "{i + 1}: {unit.with_symbol(to_float(string.length), 2)}"
+    var text = "{i + 1}: {unit.with_symbol(string.exact_length, 2)}"
     if saddle.setback > 0 {
       text.add(" + {unit.with_symbol(to_float(saddle.setback), 2)} setback")
     }

@@ -25,7 +25,7 @@ pub data String {
   notch: Notch,
 }
 
-pub fn String.saddle(self) -> Point { @path.at(to_float(@length)) }
+pub fn String.saddle(self) -> Point { @path.at(@exact_length) }
 
 // Where to stop the string so that `sounding` millimeters of it vibrate.
 pub fn String.stopped_at(self, sounding: F64) -> Point { @path.at(to_float(@length) - sounding) }
@@ -41,7 +41,7 @@ fn String.edge(self, side: F64) -> Ray {
 
 // A point on an edge of the board, square across from an outer string's ideal point at the last
 // fret. It's `margin` beyond that string.
-pub data HeelPoint { at: Point, margin: Mm }
+pub data HeelPoint { at: Point, margin: F64 }
 
 pub data Heel { first: HeelPoint, last: HeelPoint }
 
@@ -222,10 +222,7 @@ fn heel_point(design: Design, string: String, side: F64) -> HeelPoint {
     none => string_out + to_float(design.margin)
   }
 
-  HeelPoint {
-    at: Point { x: ideal.x, y: side * edge_out },
-    margin: units.to_mm(edge_out - string_out),
-  }
+  HeelPoint { at: Point { x: ideal.x, y: side * edge_out }, margin: edge_out - string_out }
 }
 
 fn Neck.check_playable(self) {

@@ -45,8 +45,7 @@ fn summary(design: Design, board: Board, unit: Unit) -> Text {
 }
 
 fn describe_heel(heel: Heel, unit: Unit) -> Text {
-  margins =
-    [heel.first, heel.last].map(point => unit.number(to_float(point.margin), 2)).join(" and ")
+  margins = [heel.first, heel.last].map(point => unit.number(point.margin, 2)).join(" and ")
   width = unit.with_symbol(heel.last.at.y - heel.first.at.y, 2)
   "{width} wide, with margins of {margins} {unit.symbol}"
 }
@@ -56,7 +55,7 @@ fn strings(board: Board, unit: Unit) -> Text {
   for i, string in board.neck.strings {
     rows.push([
       "{i + 1}",
-      unit.number(to_float(string.length), 2),
+      unit.number(string.exact_length, 2),
       unit.number(to_float(string.thickness), 3),
       unit.number(string.notch.center(), 3),
     ])

@@ -152,8 +152,10 @@ fn notes_at(built: Board, number: Int) -> List<Note> {
   List.filled_by(built.neck.strings.size, i => {
     string = built.neck.strings[i]
     ideal = if number == 0 { string.length } else { built.frets[number - 1].stops[i].ideal }
+
+    // An ideal length is measured from the end of the string's rounded length.
     share = to_float(ideal) / to_float(string.length)
-    Note { nut: string.path.start, saddle: string.saddle(), share }
+    Note { nut: string.path.start, saddle: string.stopped_at(0.0), share }
   })
 }
 

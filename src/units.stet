@@ -61,11 +61,13 @@ pub table Unit | symbol: Str | word: Str | step: Mm {
   inches       | "in"        | "inches"  | 0.254
 }
 
-// A length as a bare number. It has one more decimal in inches than in millimeters.
+// A length as a bare number. It has one more decimal in inches than in millimeters. One that's
+// halfway goes away from zero, even if float error has left it a hair short.
 pub fn Unit.number(self, millimeters: F64, mm_places: u8) -> Text {
+  length = millimeters + float_error.copysign(millimeters)
   match self {
-    :millimeters => fixed(millimeters, mm_places)
-    :inches => fixed_inches(to_mm(millimeters), mm_places + 1)
+    :millimeters => fixed(length, mm_places)
+    :inches => fixed_inches(to_mm(length), mm_places + 1)
   }
 }
 
