@@ -42,3 +42,10 @@ printf 'bridge-spacing 10\nbridge-travel 8\nbridge-slant 60\n' >> fitted
 "$PROGRAM" fitted --inches --out templates > report
 [ "$(grep -c ' 0.000  0.315$' report)" = 500 ]
 [ "$(grep -c ' 0.315  0.000$' report)" = 500 ]
+
+# One odd string splits all but the first two frets, into long pieces that are slow to fit.
+awk 'BEGIN { for (i = 0; i < 60; i++) print "string", 900 + (i == 30) * 9 + i * i / 400, 1 }' > tied
+printf 'nut-width 420\nheel-width 480\nequal 72\nfrets 144\ntolerance 0.2\n' >> tied
+"$PROGRAM" tied --out templates > report
+[ "$(tail -n 1 report | awk '{ print $1, NF }')" = "144 61" ]
+grep -q '^Frets  *2 straight, 142 split$' report
