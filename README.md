@@ -66,6 +66,8 @@ With any of these settings, or a setback, the report's Saddles table gives each 
 
 `--inches` gives every length in the report and on the templates in inches, with one more decimal than it has in millimeters. Wires are rounded up to 0.01 in, and their total is the sum of those listed. Each template's ruler is 4 inches long, and a refusal for too little `bridge-travel` asks for inches. Other messages stay as they are.
 
+In either unit, a slot that's exactly a whole number of tenths of a millimeter, or hundredths of an inch, gets a wire of just that length. Where a length is rounded to the nearest, one that's exactly halfway goes away from zero.
+
 The option doesn't move anything on the board, or change how a design is read: a bare number there is still millimeters.
 
 ## What's proved, and what's tested
@@ -76,7 +78,7 @@ Proved, for every board that's built:
 - The strings have the thicknesses, tunings and lengths that were read from the design. Working out an `auto` length is only tested.
 - Each string has exactly one position at each fret that was asked for, and belongs to exactly one piece of that fret. The pieces are in order, and none is empty or goes past the last string.
 - No slot crosses or touches another under the same string, or reaches the nut. That follows from the last two checks below. Slots may still be too close to saw, and the report's warning about that is only tested.
-- The notches run from one margin to the other, each is as wide as its string, and the gaps between them are equal and above zero. That's measured square across the neck. On a slanted nut, the gaps between the strings themselves can differ a little (see NOTES.md).
+- The notches run exactly from one margin to the other, each is as wide as its string, and the gaps between them are equal and above zero. That's measured square across the neck. On a slanted nut, the gaps between the strings themselves can differ a little (see NOTES.md).
 - With `bridge-travel`, no saddle's room forward or back is negative, and the two add up to that travel.
 
 Checked on every run, and proved to hold for every board that comes out:
@@ -101,4 +103,5 @@ Only tested:
 - That a design is refused for crossing frets only when no split would help, and after any other reason.
 - That no string touches another or hangs off the board. Each design is checked for that, and refused if one would. The check is tested on a range of cramped necks, and at its limits for a bridge's spacing, a setback and a narrow heel.
 - Showing lengths in inches. Generated instruments are printed in both units, to check that only the ruler's lines differ, that each listed wire fills its slot and is on the board's template, and that the travel that a refusal asks for is just enough. The other numbers, the captions and the ruler are checked on examples.
-- Reading the design, and that odd input doesn't crash it.
+- Last digits. On generated necks whose lengths follow exactly from the design, the wires, the report and the labels are compared with whole-number arithmetic, in both units (src/exact.tests).
+- Reading the design, and that odd input doesn't crash it. That no string is lost is tested with generated mixes of line endings, and the limit on a thickness with no unit with generated numbers.

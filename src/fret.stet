@@ -20,7 +20,8 @@ pub data Fret { stops: List<Stop>, pieces: List<Piece> }
 pub fn Fret.is_split(self) -> Bool { @pieces.size > 1 }
 
 pub fn Fret.worst_error(self) -> Cents {
-  // No string is sharper or flatter than this.
+  // Some string is this sharp or flat, and none is more so.
+  claim any stop in @stops { stop.error().abs() == result }
   claim every stop in @stops { stop.error().abs() <= result }
 
   @stops.map(stop => stop.error().abs()).max() else panic("a fret stops at least two strings")
