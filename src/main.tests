@@ -253,6 +253,63 @@ test "the whole report in millimeters for saddles that are halfway between digit
   expect_report(input, mirrored_report)
 }
 
+const bohlen_pierce_report: Str = embed "reports/bohlen-pierce.txt"
+
+test "the whole report for a scale that repeats at the twelfth" with scenarios {
+  input = """
+    title Bohlen-Pierce four
+    string 640 0.011in
+    string auto 0.017in
+    string auto 0.028in
+    string 668 0.042in
+    nut-width 34.3
+    heel-width 41
+    equal 13 3/1
+    frets 6
+    perpendicular 0
+    """
+  expect_report(input, bohlen_pierce_report, "-")
+}
+
+const lute_report: Str = embed "reports/lute.txt"
+
+test "the whole report for a lute in mixed notes, from a file with a byte-order mark"
+    with scenarios {
+  input = """
+    title Lute in F#  # a sharp doesn't begin a comment
+    string 598 0.42 open 7
+    string auto 0.56 open 2
+    string 611 0.79 open 1
+    nut-width 27.3
+    heel-width 31.1
+    margin 2.6
+    overhang 6
+    notes 2\\12 386.3c 4/3 7\\12 2/1
+    frets 6
+    tolerance 4.5
+    """
+  expect_report("\u{feff}" + input, lute_report, "-")
+}
+
+const odd_string_report: Str = embed "reports/odd-string.txt"
+
+test "the whole report for an odd string at a bridge's spacing" with scenarios {
+  input = """
+    title Odd string at a spacing
+    string 641 0.31
+    string 652 0.43
+    string auto 0.67
+    string 663 0.93
+    nut-width 33.7
+    bridge-spacing 10.7
+    equal 12
+    frets 7
+    perpendicular 5
+    tolerance 1.2
+    """
+  expect_report(input, odd_string_report, "-")
+}
+
 test "crowded frets get a warning" with scenarios {
   input = parallel("600", "600", "600").replace("equal 12", "equal 201")
   with_tool(() => {
@@ -308,6 +365,28 @@ test "each kind of line ending counts once in a mistake's line number" with scen
       + "nut-width 42\nheel-width 44\nequal 12\nfrets 2\n",
     "line 5: a thickness under 0.15 needs its unit: write 0.149in or 0.149mm",
   )
+}
+
+test "a tolerance of half a step is refused" with scenarios {
+  expect_refused(
+    parallel("600", "600", "600", "tolerance 50"),
+    "tolerance has to be under 50.000 cents, half the smallest step",
+  )
+}
+
+test "strings that would touch are refused, with the setting to change" with scenarios {
+  plain = parallel("600", "600", "600")
+  set_back =
+    "string 600 1\n" + parallel("600.0", "600", "600").replace("600.0 1", "600 1 setback 20")
+  (input, reason) = each(
+    (plain.replace("heel-width 27", "heel-width 17.5"), "saddles: raise heel-width"),
+    (plain.replace("heel-width 27", "bridge-spacing 0.9"), "saddles: raise bridge-spacing"),
+    (
+      set_back.replace("27\nheel-width 27", "37\nbridge-spacing 1.1"),
+      "set-back saddles: bring the setbacks closer",
+    ),
+  )
+  expect_refused(input, "strings would touch before their {reason}")
 }
 
 test "a bridge that's too wide for the heel is refused" with scenarios {
@@ -411,6 +490,18 @@ test "a template never replaces a design whose gauges lack their inches" with sc
     write_file("nut.svg", without_inch_gauges())
     expect run_command("seven -o .") == refusal(2, "nut.svg would replace a design")
     expect read_file("nut.svg") == without_inch_gauges()
+  })
+}
+
+test "nothing is written beside a design that's kept, though its gauges are bare" with scenarios {
+  kept =
+    "string 25.5in 0.010\nstring 26.5in 0.046\nnut-width 20\nheel-width 24\nequal 12\nfrets 12\n"
+  with_tool(() => {
+    write_file("kept/nut.svg", kept)
+    expect run_command("- --out kept", input: parallel("600", "600", "600"))
+      == refusal(2, "nut.svg would replace a design")
+    expect read_file("kept/nut.svg") == kept
+    expect read_file("kept/board.svg") is none and read_file("kept/bridge.svg") is none
   })
 }
 
