@@ -1,6 +1,6 @@
 // Places the saddles, once the strings are laid out. Nothing on the board depends on this.
 import ./design { Design }
-import ./neck { Neck, NeckError }
+import ./neck { Neck }
 import ./plane { Line, Point, Segment }
 import ./units { Length, Mm, Setback, Unit, to_float }
 
@@ -23,6 +23,10 @@ pub fn Saddle.travel(self) -> Segment? {
 pub data Bridge { saddles: List<Saddle>, is_one_piece: Bool }
 
 pub fn Bridge.is_compensated(self) -> Bool { @saddles.any(saddle => saddle.setback > 0) }
+
+pub table BridgeError | message: Str {
+  uneven_setbacks     | "strings would touch before their set-back saddles: bring the setbacks closer"
+}
 
 // The saddles can't all reach their crosses. `needed` is the least travel that would do.
 pub data TooLittleTravel { needed: Mm }
@@ -61,7 +65,7 @@ pub fn place(design: Design, neck: Neck) -> Bridge {
 
   bridge = Bridge { saddles, is_one_piece: design.bridge_slant is not none }
   if bridge.is_compensated() and neck.would_touch(bridge.saddles.map(saddle => saddle.at)) {
-    fail NeckError.uneven_setbacks
+    fail BridgeError.uneven_setbacks
   }
 
   bridge

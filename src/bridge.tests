@@ -48,5 +48,5 @@ test "a setback can't swing its string into the next one" {
   text =
     "string 600 1\n" + parallel("600.0", "600", "600", "bridge-spacing 1.1").replace("27", "37")
   expect bridge_of(text.replace("600.0 1", "600 1 setback 13")) succeeds
-  expect bridge_of(text.replace("600.0 1", "600 1 setback 14")) fails NeckError.uneven_setbacks
+  expect bridge_of(text.replace("600.0 1", "600 1 setback 14")) fails BridgeError.uneven_setbacks
 }

@@ -103,6 +103,7 @@ fn main() -> u8 {
       design.Mistake { line: none, message } => complain(1, message)
       neck.NeckError(problem) => complain(1, problem.message)
       board.BoardError(problem) => complain(1, problem.message)
+      bridge.BridgeError(problem) => complain(1, problem.message)
       bridge.TooLittleTravel(problem) => complain(1, problem.message(options.unit()))
       Failure { exit_code, message } => complain(exit_code, message)
     }

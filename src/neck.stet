@@ -58,7 +58,6 @@ pub table NeckError | message: Str {
   nut_too_narrow    | "the strings and margins don't fit in nut-width"
   strings_touch     | "strings would touch before their saddles: raise heel-width"
   spacing_too_close | "strings would touch before their saddles: raise bridge-spacing"
-  uneven_setbacks   | "strings would touch before their set-back saddles: bring the setbacks closer"
   touch_at_nut      | "strings would touch where they splay from the nut: raise nut-width"
   over_edge         | "an outer string would hang over the edge of the board: raise margin"
   too_splayed       | "the strings splay too much for their lengths: check the widths and the frets"
