@@ -7,6 +7,7 @@ import ./fit { Target }
 import ./fret { Fret, Piece }
 import ./leeway { Strip }
 import ./neck { Neck, String, as_planned, evenly_strung, margin_to_margin }
+import ./neck_limits
 import ./plane { Line, Point, Segment }
 import ./scale { Scale }
 import ./units { Length, Mm, Unit, to_float }
@@ -46,7 +47,7 @@ pub fn build(design: Design) -> Board {
   if neck.strings.any(string => reaches_saddle(end, string)) { fail BoardError.reaches_saddle }
 
   // The strings are on the board at the nut, so only an edge that closes in on one can cross it.
-  if neck.heel is not none and neck.hangs_over_at(end) { fail BoardError.hangs_over }
+  if neck.heel is not none and neck_limits.hangs_over_at(neck, end) { fail BoardError.hangs_over }
 
   placed = bridge.place(design, neck)
   if placed.saddles.any(saddle => reaches_front_stop(end, saddle)) {

@@ -1,6 +1,7 @@
 // Places the saddles, once the strings are laid out. Nothing on the board depends on this.
 import ./design { Design }
 import ./neck { Neck }
+import ./neck_limits
 import ./plane { Line, Point, Segment }
 import ./units { Length, Mm, Setback, Unit, to_float }
 
@@ -64,7 +65,8 @@ pub fn place(design: Design, neck: Neck) -> Bridge {
   }
 
   bridge = Bridge { saddles, is_one_piece: design.bridge_slant is not none }
-  if bridge.is_compensated() and neck.would_touch(bridge.saddles.map(saddle => saddle.at)) {
+  if bridge.is_compensated()
+      and neck_limits.would_touch(neck, bridge.saddles.map(saddle => saddle.at)) {
     fail BridgeError.uneven_setbacks
   }
 

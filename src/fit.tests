@@ -1,8 +1,7 @@
-import ./design
-import ./samples { fanned_seven, only_note, parallel }
+import ./samples { fanned_seven, neck_of, only_note, parallel }
 
 fn row_of(text: Str, ideals: [Length]) -> List<Target> {
-  strung = neck.lay_out(design.read(text))
+  strung = neck_of(text)
   List.filled_by(ideals.size, i => only_note(strung, i, ideals[i]))
 }
 

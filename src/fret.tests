@@ -1,11 +1,10 @@
-import ./design
-import ./samples { only_note, parallel }
+import ./samples { neck_of, only_note, parallel }
 
 // Parallel strings of 600 mm, 10 mm apart, with the nut at x = 0.
 fn square_neck(strings: Int) -> Neck {
   width = 10 * strings - 3
   text = "nut-width {width}\nheel-width {width}\nequal 12\nfrets 12\nperpendicular 0\n"
-  neck.lay_out(design.read(text + "string 600 1\n".repeat(strings)))
+  neck_of(text + "string 600 1\n".repeat(strings))
 }
 
 fn fret_for(ideals: [Length], tolerance: Tolerance) -> Fret {
@@ -40,7 +39,7 @@ test "two strings don't share a wire that's too steep to play" {
 
 test "on a fanned neck, two strings share a wire that's as steep as the bridge, and no steeper" {
   // The bridge goes 10 mm along the neck from one string to the next.
-  fanned = neck.lay_out(design.read(parallel("600", "610", "620", "perpendicular 0")))
+  fanned = neck_of(parallel("600", "610", "620", "perpendicular 0"))
   cases: List<(Length, Text)> = [
     (300.01, "0..2"),
     (299.99, "0..1 1..2"),

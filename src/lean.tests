@@ -4,8 +4,7 @@ import ./board { Board }
 import ./design
 import ./instrument { Instrument, Small }
 import ./leeway { Strip }
-import ./neck
-import ./samples { just_guitar, only_note, parallel, partch_guitar }
+import ./samples { just_guitar, neck_of, only_note, parallel, partch_guitar }
 import ./units { Cents, Tolerance, pitch_error, to_float, to_mm }
 
 // A piece under `strings` strings. `error` is its worst, and `lean` is in degrees from the fan.
@@ -106,7 +105,7 @@ test "a lean of half a degree goes up, though the fitted line is a hair short of
   // The whole fan is at the bridge's slant, and the wire is held to 15 degrees.
   (slant, lean) = each((0.5, 15), (0.501, 14), (7.5, 8), (-7.5, 23), (-7.499, 22))
   bridge = "bridge-spacing 10\nbridge-travel 8\nbridge-slant {slant}"
-  strung = neck.lay_out(design.read(parallel("600", "600", "600", bridge)))
+  strung = neck_of(parallel("600", "600", "600", bridge))
   row = [only_note(strung, 0, 310), only_note(strung, 1, 300)]
   line = fit.best_line(row, strung.max_slant(), 100.0) else panic("the notes are near each other")
   expect from_fan(line, row) == lean

@@ -10,7 +10,7 @@ import ./board_template
 import ./bridge
 import ./bridge_template
 import ./design
-import ./neck
+import ./neck_limits
 import ./nut_template
 import ./report
 import ./units { Unit }
@@ -101,7 +101,7 @@ fn main() -> u8 {
     return match e {
       design.Mistake { line: some(line), message } => complain(1, "line {line}: {message}")
       design.Mistake { line: none, message } => complain(1, message)
-      neck.NeckError(problem) => complain(1, problem.message)
+      neck_limits.NeckError(problem) => complain(1, problem.message)
       board.BoardError(problem) => complain(1, problem.message)
       bridge.BridgeError(problem) => complain(1, problem.message)
       bridge.TooLittleTravel(problem) => complain(1, problem.message(options.unit()))

@@ -1,5 +1,7 @@
-// Takes measurements from an SVG file's text, as a maker would from the paper.
+// Tools that measure what the program makes, as a maker would.
+import ./neck { String }
 import ./plane { Point }
+import ./units { to_float }
 
 // The value of the first attribute with this name.
 pub fn attribute(svg: Str, name: Str) -> Text {
@@ -30,4 +32,12 @@ pub fn label_y(svg: Str, text: Str) -> F64 {
 fn point(word: Str) -> Point? {
   (x, some(y)) = word.cut(',') else return none
   Point { x: number(x), y: number(y) }
+}
+
+// Where a cut square across the neck at x enters and leaves the string.
+pub fn cut_at(string: String, x: F64) -> (F64, F64) {
+  (start, end) = (string.path.start, string.saddle())
+  center = start.y + (end.y - start.y) * (x - start.x) / (end.x - start.x)
+  half = to_float(string.thickness) / 2.0 * start.distance_to(end) / (end.x - start.x)
+  (center - half, center + half)
 }

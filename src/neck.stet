@@ -2,6 +2,7 @@
 // at evenly spaced points on the line between those two's saddles. With a bridge spacing, it's the
 // saddles themselves that are evenly spaced, and the board's edges are fitted around the strings.
 import ./design { Design, StringPlan }
+import ./neck_limits { NeckError, splays_too_much }
 import ./nut { Notch }
 import ./plane { Line, Point, Ray }
 import ./units { Length, Mm, to_float }
@@ -11,9 +12,6 @@ const fifth_share = 2.0 / 3.0
 
 // A fret may always lean this far, however square the nut and the bridge are.
 const easy_slant_degrees = 15.0
-
-// Keeps strings and frets from running alongside each other, where they'd have no clear crossing.
-const max_skew = 0.5
 
 // An auto string's `length` is rounded to the nanometer, and its `exact_length` isn't.
 pub data String {
@@ -34,7 +32,7 @@ pub fn String.stopped_at(self, sounding: F64) -> Point { @path.at(to_float(@leng
 pub fn String.at_share(self, share: F64) -> Point { @path.at(@exact_length * (1.0 - share)) }
 
 // The string's edge toward the first string's side if `side` is -1, or the last one's if it's 1.
-fn String.edge(self, side: F64) -> Ray {
+pub fn String.edge(self, side: F64) -> Ray {
   reach = to_float(@thickness) / 2.0 * @path.taper.hypot(1.0)
   Ray { ..@path, start: @path.start.moved(0.0, side * reach) }
 }
@@ -53,18 +51,6 @@ pub data Neck {
   bridge_spacing: Length?,
   heel: Heel?,  // With none, the board's edges are parallel to the outer strings.
 } where strings.size >= 2
-
-pub table NeckError | message: Str {
-  nut_too_narrow    | "the strings and margins don't fit in nut-width"
-  strings_touch     | "strings would touch before their saddles: raise heel-width"
-  spacing_too_close | "strings would touch before their saddles: raise bridge-spacing"
-  touch_at_nut      | "strings would touch where they splay from the nut: raise nut-width"
-  over_edge         | "an outer string would hang over the edge of the board: raise margin"
-  too_splayed       | "the strings splay too much for their lengths: check the widths and the frets"
-  edge_too_splayed  | "an edge of the board would splay too much: check the widths, the fan and the frets"
-  too_fanned        | "the fan is too steep for the neck's taper: bring the outer lengths closer"
-  too_long          | "an auto string would be over 100 m long"
-}
 
 // Each of the design's strings has a notch of its own thickness, and the gaps between them are
 // equal.
@@ -138,7 +124,7 @@ pub fn lay_out(design: Design) -> Neck {
     heel,
   }
 
-  neck.check_playable()
+  neck_limits.check(neck)
   neck
 }
 
@@ -222,73 +208,6 @@ fn heel_point(design: Design, string: String, side: F64) -> HeelPoint {
   }
 
   HeelPoint { at: Point { x: ideal.x, y: side * edge_out }, margin: edge_out - string_out }
-}
-
-fn Neck.check_playable(self) {
-  if any_touch(@strings, @strings.map(string => string.saddle())) {
-    fail if @bridge_spacing is none { NeckError.strings_touch } else { NeckError.spacing_too_close }
-  }
-
-  if @strings.any(string => @frets_run_along(string.path)) { fail NeckError.too_fanned }
-
-  @check_room_at_nut()
-  if @heel is some(heel) {
-    @check_edge(@border(0), heel.first.at)
-    @check_edge(@border(@strings.size), heel.last.at)
-  }
-}
-
-// An edge has a string's limits, since each slot needs a clear crossing with it too.
-fn Neck.check_edge(self, edge: Ray, heel: Point) {
-  if splays_too_much(edge.start, heel) or @frets_run_along(edge) { fail NeckError.edge_too_splayed }
-}
-
-fn splays_too_much(start: Point, end: Point) -> Bool {
-  (end.y - start.y).abs() >= max_skew * (end.x - start.x)
-}
-
-fn Neck.frets_run_along(self, ray: Ray) -> Bool { @max_slant() * ray.taper.abs() >= max_skew }
-
-// A string that splays from a slanted nut covers a little more of its face than the notch does.
-fn Neck.check_room_at_nut(self) {
-  for i in 1..@strings.size {
-    if @strings[i].edge(-1.0).meet(@nut).y <= @strings[i - 1].edge(1.0).meet(@nut).y {
-      fail NeckError.touch_at_nut
-    }
-  }
-
-  first = @strings[0].edge(-1.0).meet(@nut)
-  last = @strings[@strings.size - 1].edge(1.0).meet(@nut)
-  if max(-first.y, last.y) > to_float(@nut_width) / 2.0 { fail NeckError.over_edge }
-}
-
-// Whether an outer string is over an edge of the board where it crosses this line.
-pub fn Neck.hangs_over_at(self, line: Line) -> Bool {
-  count = @strings.size
-  @strings[0].edge(-1.0).meet(line).y < @border(0).meet(line).y
-    or @strings[count - 1].edge(1.0).meet(line).y > @border(count).meet(line).y
-}
-
-// Whether any two strings would touch, if they ran from their notches to these saddles instead.
-pub fn Neck.would_touch(self, saddles: [Point]) -> Bool {
-  moved = List.filled_by(@strings.size, i => {
-    String { ..@strings[i], path: Ray.toward(@strings[i].path.start, saddles[i]) }
-  })
-
-  any_touch(moved, saddles)
-}
-
-// Two strings needn't be neighbors to touch, since those between them may be shorter. If they're
-// apart at the nut, it's enough to look where the shorter one ends.
-fn any_touch(strings: [String], saddles: [Point]) -> Bool {
-  for i, string in strings {
-    for k, before in strings[..i] {
-      x = min(saddles[k].x, saddles[i].x)
-      if string.edge(-1.0).y_at(x) <= before.edge(1.0).y_at(x) { return true }
-    }
-  }
-
-  false
 }
 
 // The gap between the edges of any two neighboring strings at the nut, in whole nanometers.

@@ -1,10 +1,7 @@
-import ./design
 import ./measure { paths }
-import ./samples { fanned_seven, parallel }
+import ./samples { fanned_seven, neck_of, parallel }
 
-fn drawn(text: Str, unit: Unit = :millimeters) -> Text {
-  draw("Test", neck.lay_out(design.read(text)), unit)
-}
+fn drawn(text: Str, unit: Unit = :millimeters) -> Text { draw("Test", neck_of(text), unit) }
 
 test "the drawn notches are as wide as their strings, with equal gaps" {
   notches = paths(drawn(fanned_seven), ["notch"])

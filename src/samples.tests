@@ -1,7 +1,9 @@
 // Designs and notes that several modules' tests share.
+import ./design
 import ./fit { Target }
 import ./leeway { Leeway }
 import ./neck { Neck }
+import ./neck_limits { NeckError }
 import ./units { Length }
 
 pub const fanned_seven: Str = embed "../examples/fanned-seven.txt"
@@ -99,6 +101,31 @@ pub fn steep_fan(margin: F64, first: Int = 500, last: Int = 700) -> Text {
     frets 3
 
     """
+}
+
+pub fn neck_of(text: Str) -> Neck { neck.lay_out(design.read(text)) }
+
+// Three strings at the limits of what can be strung, or none if the design is refused.
+pub fn each_cramped_neck() -> Neck? {
+  middle = each("auto", "450", "700")
+  last = each(520, 600, 680)
+  gap = each(0.01, 0.1, 1.0, 12.0)
+  margin = each(0.01, 0.1, 3.0)
+  bridge_spread = each(1.0, 3.0, 5.0, 20.0, 60.0)
+  outside = 2.0 * margin + 2.0
+  nut_spread = 2.0 * gap + 4.0
+  neck_of("""
+    string 600 3
+    string {middle} 2
+    string {last} 1
+    nut-width {(outside + nut_spread).to_fixed(3)}
+    heel-width {(outside + (nut_spread + bridge_spread) / 2.0).to_fixed(3)}
+    margin {margin}
+    equal 12
+    frets 12
+    """) catch NeckError(_) {
+    return none
+  }
 }
 
 // A note on string i that has no other fret beside it.
