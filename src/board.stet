@@ -6,10 +6,11 @@ import ./design { Design }
 import ./fit { Target }
 import ./fret { Fret, Piece }
 import ./leeway { Strip }
-import ./neck { Neck, String, as_planned, evenly_strung, margin_to_margin }
+import ./neck { Neck, String }
 import ./neck_limits
 import ./plane { Line, Point, Segment }
 import ./scale { Scale }
+import ./stringing { as_planned, evenly_strung, margin_to_margin }
 import ./units { Length, Mm, Unit, to_float }
 
 // The least room between the end of the board and a saddle or its front stop, in millimeters.
@@ -40,7 +41,7 @@ pub fn build(design: Design) -> Board {
   claim if succeeds { slots_keep_apart(result.neck, result.frets) }
   claim if succeeds { reaches_its_crosses(result.bridge, design) }
 
-  neck = neck.lay_out(design)
+  neck = stringing.lay_out(design)
   strips = List.filled_by(neck.strings.size, i => strip_for(design, neck, i))
   frets = place_frets(design, neck, strips)
   end = end_line(design, neck, frets)

@@ -1,8 +1,9 @@
 import ./samples { one_piece_seven, parallel }
+import ./stringing
 
 fn bridge_of(text: Str) -> Bridge {
   plan = design.read(text)
-  place(plan, neck.lay_out(plan))
+  place(plan, stringing.lay_out(plan))
 }
 
 fn rooms_of(text: Str) -> List<Room> { bridge_of(text).saddles.filter_map(saddle => saddle.room) }

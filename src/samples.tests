@@ -4,6 +4,7 @@ import ./fit { Target }
 import ./leeway { Leeway }
 import ./neck { Neck }
 import ./neck_limits { NeckError }
+import ./stringing
 import ./units { Length }
 
 pub const fanned_seven: Str = embed "../examples/fanned-seven.txt"
@@ -103,7 +104,7 @@ pub fn steep_fan(margin: F64, first: Int = 500, last: Int = 700) -> Text {
     """
 }
 
-pub fn neck_of(text: Str) -> Neck { neck.lay_out(design.read(text)) }
+pub fn neck_of(text: Str) -> Neck { stringing.lay_out(design.read(text)) }
 
 // Three strings at the limits of what can be strung, or none if the design is refused.
 pub fn each_cramped_neck() -> Neck? {

@@ -4,9 +4,9 @@ import ./board { Board }
 import ./design
 import ./fret { Fret }
 import ./instrument { Instrument, Small }
-import ./neck
 import ./plane { Point, Ray }
 import ./samples { fanned_seven, just_guitar, partch_guitar }
+import ./stringing
 import ./units { to_float }
 
 // A string, which is in tune when this share of it vibrates. A wire that it shares can't pass on
@@ -232,7 +232,7 @@ test "two strings' leeways may miss each other, or overlap, by a few picometers"
 
 // The least that any string's own place moves toward the bridge, from one fret to the next.
 fn least_advance(plan: design.Design) -> F64 {
-  strung = neck.lay_out(plan)
+  strung = stringing.lay_out(plan)
   rows = List.filled_by(plan.frets + 1, number => strung.strings.map(string => {
     share = plan.scale.sounding_share(string.open, u32(number))
     Note { nut: string.path.start, saddle: string.saddle(), share }
