@@ -46,9 +46,7 @@ pub fn build(design: Design) -> Board {
   frets = place_frets(design, neck, strips)
   end = end_line(design, neck, frets)
   if neck.strings.any(string => reaches_saddle(end, string)) { fail BoardError.reaches_saddle }
-
-  // The strings are on the board at the nut, so only an edge that closes in on one can cross it.
-  if neck.heel is not none and neck_limits.hangs_over_at(neck, end) { fail BoardError.hangs_over }
+  if neck_limits.hangs_over_at(neck, end) { fail BoardError.hangs_over }
 
   placed = bridge.place(design, neck)
   if placed.saddles.any(saddle => reaches_front_stop(end, saddle)) {

@@ -258,6 +258,12 @@ test "a string can't hang over either edge, even past the last fret" {
   expect board_of(text + "overhang 60.1") fails BoardError.hangs_over
 }
 
+test "a string that's flush with a parallel edge doesn't hang over it further on" {
+  // The short string splays by 5 in 12, and covers just its margin of the slanted nut.
+  text = "string 195 1\nstring 565 1\nnut-width 595\nheel-width 670\nmargin 0.125\n"
+  expect board_of(text + "equal 12\nfrets 12\nperpendicular 12") succeeds
+}
+
 test "a heel that's narrower than the strings is refused for its edges" {
   text = parallel("600", "auto", "640", "bridge-spacing 10")
   width = each("20.9", "10", "0.000001")

@@ -1,5 +1,6 @@
 // A neck whose strings are laid out. It gives the fan that frets follow, and each string's strip of
 // the board.
+import ./heel { Heel }
 import ./nut { Notch }
 import ./plane { Line, Point, Ray }
 import ./units { Length, Mm, to_float }
@@ -31,19 +32,14 @@ pub fn String.edge(self, side: F64) -> Ray {
   Ray { ..@path, start: @path.start.moved(0.0, side * reach) }
 }
 
-// A point on an edge of the board, square across from an outer string's ideal point at the last
-// fret. It's `margin` beyond that string.
-pub data HeelPoint { at: Point, margin: F64 }
-
-pub data Heel { first: HeelPoint, last: HeelPoint }
-
 pub data Neck {
   strings: List<String>,
   nut: Line,
   bridge: Line,
   nut_width: Length,
-  bridge_spacing: Length?,
-  heel: Heel?,  // With none, the board's edges are parallel to the outer strings.
+  edges: [Ray; 2],  // The board's, from the nut's corners, with the first string's side first.
+  least_at_bridge: F64,  // The least distance across the neck between two strings' centers there.
+  heel: Heel?,  // What the edges were fitted to, or none if they're parallel to the outer strings.
 } where strings.size >= 2
 
 // The gap between the edges of any two neighboring strings at the nut, in whole nanometers.
@@ -54,15 +50,14 @@ pub fn Neck.gap(self) -> Mm {
 
 // The least distance across the neck between two strings' centers, at the nut or the bridge.
 pub fn Neck.least_spacing(self) -> F64 {
-  var least = F64.infinity()
-  for i in 1..@strings.size {
-    (a, b) = (@strings[i - 1].path, @strings[i].path)
-    at_bridge = match @bridge_spacing {
-      some(spacing) => to_float(spacing)
-      none => b.meet(@bridge).y - a.meet(@bridge).y
-    }
+  min(least_spacing_of(@strings, path => path.start), @least_at_bridge)
+}
 
-    least = min(least, min(b.start.y - a.start.y, at_bridge))
+// The least distance across the neck from one string's point to the next one's.
+pub fn least_spacing_of(strings: [String], point_on: fn(Ray) -> Point) -> F64 {
+  var least = F64.infinity()
+  for i in 1..strings.size {
+    least = min(least, point_on(strings[i].path).y - point_on(strings[i - 1].path).y)
   }
 
   least
@@ -96,20 +91,9 @@ pub fn Neck.own_place(self, string: String, sounding: Length) -> Line {
 pub fn Neck.border(self, i: Int) -> Ray {
   require 0 <= i <= @strings.size
 
-  half = to_float(@nut_width) / 2.0
-  if i == 0 { return board_edge(@nut.at(-half), @strings[0], @heel?.first) }
-  before = @strings[i - 1]
-  if i == @strings.size { return board_edge(@nut.at(half), before, @heel?.last) }
-
-  before.edge(1.0).midway_to(@strings[i].edge(-1.0))
-}
-
-fn board_edge(corner: Point, string: String, heel: HeelPoint?) -> Ray {
-  if heel is some(point) {
-    Ray.toward(corner, point.at)
-  } else {
-    Ray { ..string.path, start: corner }
-  }
+  if i == 0 { return @edges[0] }
+  if i == @strings.size { return @edges[1] }
+  @strings[i - 1].edge(1.0).midway_to(@strings[i].edge(-1.0))
 }
 
 // The two sides of string i's strip.

@@ -1,5 +1,6 @@
 // Refuses a neck that couldn't be played: one whose strings touch, hang over an edge, or splay too
 // much.
+import ./heel { Heel }
 import ./neck { Neck, String }
 import ./plane { Line, Point, Ray }
 import ./units { to_float }
@@ -19,28 +20,20 @@ pub table NeckError | message: Str {
   too_long          | "an auto string would be over 100 m long"
 }
 
-pub fn check(neck: Neck) {
-  if any_touch(neck.strings, neck.strings.map(string => string.saddle())) {
-    fail if neck.bridge_spacing is none {
-      NeckError.strings_touch
-    } else {
-      NeckError.spacing_too_close
-    }
-  }
-
+// `if_touching` names the setting that would move the saddles apart.
+pub fn check_strings(neck: Neck, if_touching: NeckError) {
+  if any_touch(neck.strings, neck.strings.map(string => string.saddle())) { fail if_touching }
   if neck.strings.any(string => frets_run_along(neck, string.path)) { fail NeckError.too_fanned }
-
   check_room_at_nut(neck)
-  if neck.heel is some(heel) {
-    check_edge(neck, neck.border(0), heel.first.at)
-    check_edge(neck, neck.border(neck.strings.size), heel.last.at)
-  }
 }
 
-// An edge has a string's limits, since each slot needs a clear crossing with it too.
-fn check_edge(neck: Neck, edge: Ray, heel: Point) {
-  if splays_too_much(edge.start, heel) or frets_run_along(neck, edge) {
-    fail NeckError.edge_too_splayed
+// An edge that's fitted to a heel has a string's limits, since each slot needs a clear crossing
+// with it too.
+pub fn check_edges(neck: Neck, heel: Heel) {
+  for (edge, point) in [(neck.edges[0], heel.first.at), (neck.edges[1], heel.last.at)] {
+    if splays_too_much(edge.start, point) or frets_run_along(neck, edge) {
+      fail NeckError.edge_too_splayed
+    }
   }
 }
 
@@ -52,23 +45,26 @@ fn frets_run_along(neck: Neck, ray: Ray) -> Bool { neck.max_slant() * ray.taper.
 
 // A string that splays from a slanted nut covers a little more of its face than the notch does.
 fn check_room_at_nut(neck: Neck) {
-  for i in 1..neck.strings.size {
-    if neck.strings[i].edge(-1.0).meet(neck.nut).y
-        <= neck.strings[i - 1].edge(1.0).meet(neck.nut).y {
+  (strings, nut) = (neck.strings, neck.nut)
+  for i in 1..strings.size {
+    if strings[i].edge(-1.0).meet(nut).y <= strings[i - 1].edge(1.0).meet(nut).y {
       fail NeckError.touch_at_nut
     }
   }
 
-  first = neck.strings[0].edge(-1.0).meet(neck.nut)
-  last = neck.strings[neck.strings.size - 1].edge(1.0).meet(neck.nut)
+  first = strings[0].edge(-1.0).meet(nut)
+  last = strings[strings.size - 1].edge(1.0).meet(nut)
   if max(-first.y, last.y) > to_float(neck.nut_width) / 2.0 { fail NeckError.over_edge }
 }
 
 // Whether an outer string is over an edge of the board where it crosses this line.
 pub fn hangs_over_at(neck: Neck, line: Line) -> Bool {
-  count = neck.strings.size
-  neck.strings[0].edge(-1.0).meet(line).y < neck.border(0).meet(line).y
-    or neck.strings[count - 1].edge(1.0).meet(line).y > neck.border(count).meet(line).y
+  // The strings are on the board at the nut, so only an edge that's fitted to a heel can cross one.
+  // Measuring a parallel edge again would let float error refuse a string that's flush with it.
+  if neck.heel is none { return false }
+
+  neck.strings[0].edge(-1.0).meet(line).y < neck.edges[0].meet(line).y
+    or neck.strings[neck.strings.size - 1].edge(1.0).meet(line).y > neck.edges[1].meet(line).y
 }
 
 // Whether any two strings would touch, if they ran from their notches to these saddles instead.

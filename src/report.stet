@@ -3,7 +3,7 @@
 import unicode
 import ./board { Board, crown_width, slot_for }
 import ./design { Design }
-import ./neck { Heel }
+import ./heel { Heel }
 import ./units { Cents, Unit, fixed, to_float }
 
 pub fn write(design: Design, board: Board, unit: Unit) -> Text {
