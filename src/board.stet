@@ -146,8 +146,8 @@ fn targets(scale: Scale, strings: [String], strips: [Strip], number: u32) -> Lis
   var row = List<Target>()
   for i, string in strings {
     ideal = playable_length(scale, string, number)
-    exact = string.at_share(scale.sounding_share(string.open, number))
-    row.push(Target { string, ideal, exact, leeway: strips[i].leeway(number) })
+    exact_point = string.exact_point(scale.sounding_share(string.open, number))
+    row.push(Target { string, ideal, exact_point, leeway: strips[i].leeway(number) })
   }
 
   row

@@ -10,9 +10,13 @@ const precision = 1e-6
 // On less of a string than this, in millimeters, a nanometer's rounding can show as a pitch error.
 const least_exact_length: Length = 10
 
-// A note is in tune when `ideal` of its string vibrates. That's rounded to the nanometer, and
-// `exact` is its stopping point with no rounding.
-pub data Target { string: String, ideal: Length, exact: Point, leeway: Leeway }
+// A note that a fret has to play on one string.
+pub data Target {
+  string: String,
+  ideal: Length,  // How much of the string should vibrate. Every pitch error is measured from this.
+  exact_point: Point,  // Where to stop it, with no rounding. Only `exact_line` needs this.
+  leeway: Leeway,
+}
 
 // Where stopping the string would make the note this many cents sharp.
 fn Target.point(self, cents: F64) -> Point {
@@ -39,11 +43,11 @@ pub fn best_line(row: [Target], max_slant: F64, max_error: F64) -> Line? {
 // The playable line through every exact point, if there is one. The search works from rounded
 // lengths, so it could miss this by a nanometer, and change a length's last digit.
 fn exact_line(row: [Target], max_slant: F64) -> Line? {
-  (first, last) = (row[0].exact, row[row.size - 1].exact)
+  (first, last) = (row[0].exact_point, row[row.size - 1].exact_point)
   line = Line.through(first, Line.between(first, last).slant.clamp(-max_slant, max_slant))
   suits = row.all(target => {
     target.ideal >= least_exact_length
-      and (line.at(target.exact.y).x - target.exact.x).abs() < float_error
+      and (line.at(target.exact_point.y).x - target.exact_point.x).abs() < float_error
       and target.leeway.allows(line)
   })
 

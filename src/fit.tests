@@ -66,6 +66,6 @@ test "there's no line where two strings' leeways don't meet, whatever error is a
 
 test "two very short strings get the line through their rounded points" {
   var row = square_row([1, 2])
-  row[0].exact.x += 8e-7
+  row[0].exact_point.x += 8e-7
   expect worst_error(row, fitted(row, 1.0)) < 1e-5
 }

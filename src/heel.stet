@@ -18,8 +18,7 @@ pub fn Heel.around(design: Design, strings: [String]) -> Heel {
 }
 
 fn heel_point(design: Design, string: String, side: F64) -> HeelPoint {
-  share = design.scale.sounding_share(string.open, design.frets)
-  ideal = string.stopped_at(share * to_float(string.length))
+  ideal = string.stopped_at_share(design.scale.sounding_share(string.open, design.frets))
   string_out = side * ideal.y + to_float(string.thickness) / 2.0
   edge_out = match design.heel_width {
     some(width) => to_float(width) / 2.0

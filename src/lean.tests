@@ -16,8 +16,8 @@ fn row_at(plan: design.Design, built: Board, number: Int) -> List<Target> {
     places = built.frets.map(placed => built.neck.own_place(string, placed.stops[i].ideal))
     strip = Strip { sides: built.neck.sides(i), places: [built.neck.nut] + places }
     ideal = built.frets[number - 1].stops[i].ideal
-    exact = string.at_share(plan.scale.sounding_share(string.open, u32(number)))
-    Target { string, ideal, exact, leeway: strip.leeway(number) }
+    exact_point = string.exact_point(plan.scale.sounding_share(string.open, u32(number)))
+    Target { string, ideal, exact_point, leeway: strip.leeway(number) }
   })
 }
 

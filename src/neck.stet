@@ -8,7 +8,12 @@ import ./units { Length, Mm, to_float }
 // A fret may always lean this far, however square the nut and the bridge are.
 const easy_slant_degrees = 15.0
 
-// An auto string's `length` is rounded to the nanometer, and its `exact_length` isn't.
+// Use `length`, which is in whole nanometers, and the methods that go by it. Frets and their pitch
+// errors are measured that way, so that rules about them can be proved.
+//
+// A name with `exact` in it skips that rounding, which only an auto string's length needs. Use one
+// just where a nanometer could change a printed digit: to place the saddle, to show the length, or
+// to see whether a row of points is exactly in line.
 pub data String {
   path: Ray,
   length: Length,
@@ -23,8 +28,12 @@ pub fn String.saddle(self) -> Point { @path.at(@exact_length) }
 // Where to stop the string so that `sounding` millimeters of it vibrate.
 pub fn String.stopped_at(self, sounding: F64) -> Point { @path.at(to_float(@length) - sounding) }
 
-// Where to stop the string so that exactly this share of it vibrates.
-pub fn String.at_share(self, share: F64) -> Point { @path.at(@exact_length * (1.0 - share)) }
+// Where to stop the string so that this share of it vibrates.
+pub fn String.stopped_at_share(self, share: F64) -> Point { @stopped_at(share * to_float(@length)) }
+
+// The same point, from the exact length. Even where the two lengths are equal, its float error is
+// different, so using one in place of the other can change the last decimal in a template.
+pub fn String.exact_point(self, share: F64) -> Point { @path.at(@exact_length * (1.0 - share)) }
 
 // The string's edge toward the first string's side if `side` is -1, or the last one's if it's 1.
 pub fn String.edge(self, side: F64) -> Ray {
@@ -71,12 +80,8 @@ pub fn Neck.max_slant(self) -> F64 {
 
 // The slant of the fan at the place that leaves this share of the strings sounding.
 pub fn Neck.fan_slant(self, share: F64) -> F64 {
-  first = @strings[0]
-  last = @strings[@strings.size - 1]
-  Line.between(
-    first.stopped_at(share * to_float(first.length)),
-    last.stopped_at(share * to_float(last.length)),
-  ).slant
+  (first, last) = (@strings[0], @strings[@strings.size - 1])
+  Line.between(first.stopped_at_share(share), last.stopped_at_share(share)).slant
 }
 
 // The line that a string gets if it has a piece to itself. It follows the fan, and leaves

@@ -134,6 +134,7 @@ pub fn only_note(neck: Neck, i: Int, ideal: Length) -> Target {
   string = neck.strings[i]
   sides = neck.sides(i)
   own = neck.own_place(string, ideal)
-  exact = string.stopped_at(units.to_float(ideal))
-  Target { string, ideal, exact, leeway: Leeway { sides, before: neck.nut, own, after: none } }
+  exact_point = string.stopped_at(units.to_float(ideal))
+  leeway = Leeway { sides, before: neck.nut, own, after: none }
+  Target { string, ideal, exact_point, leeway }
 }
