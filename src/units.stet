@@ -61,13 +61,12 @@ pub table Unit | symbol: Str | word: Str | step: Mm {
   inches       | "in"        | "inches"  | 0.254
 }
 
-// A length as a bare number. It has one more decimal in inches than in millimeters. One that's
-// halfway goes away from zero, even if float error has left it a hair short.
+// A length as a bare number, to the nearest digit. It has one more decimal in inches than in
+// millimeters.
 pub fn Unit.number(self, millimeters: F64, mm_places: u8) -> Text {
-  length = millimeters + float_error.copysign(millimeters)
   match self {
-    :millimeters => fixed(length, mm_places)
-    :inches => fixed_inches(to_mm(length), mm_places + 1)
+    :millimeters => nearest_millimeters(millimeters, mm_places)
+    :inches => nearest_inches(millimeters, mm_places + 1)
   }
 }
 
@@ -75,8 +74,19 @@ pub fn Unit.with_symbol(self, millimeters: F64, mm_places: u8) -> Text {
   "{@number(millimeters, mm_places)} {@symbol}"
 }
 
-// This divides exactly, since an odd sixteenth of an inch is a tie that float error would decide.
-fn fixed_inches(length: Mm, places: u8) -> Text {
+// Moves a length a picometer from zero. If it's halfway between two digits, it's then rounded away
+// from zero, even if float error had left it a hair short.
+fn past_halfway(millimeters: F64) -> F64 { millimeters + float_error.copysign(millimeters) }
+
+// This rounds just once, so a length that's a tenth of a nanometer short of halfway goes down.
+fn nearest_millimeters(millimeters: F64, places: u8) -> Text {
+  fixed(past_halfway(millimeters), places)
+}
+
+// This rounds to whole nanometers first, so that it can divide exactly: an odd sixteenth of an inch
+// is a tie. So a length that's up to half a nanometer short of halfway goes up.
+fn nearest_inches(millimeters: F64, places: u8) -> Text {
+  length = to_mm(past_halfway(millimeters))
   per_inch = Int(10).pow(places)
   count = length.units.mul_div(per_inch, mm_per_inch.units, :half_up)
     else panic("the last decimal is more than a nanometer")

@@ -47,6 +47,14 @@ test "millimeters that are halfway are rounded away from zero, whatever the floa
     == ["5.01", "-5.01", "56.68"]
 }
 
+test "only inches are measured to the nanometer before they're rounded" {
+  expect Unit.millimeters.number(5.005 - 1e-7, 2) == "5.00"
+
+  // 3/16 in is 4.7625 mm.
+  expect [1e-7, 5e-7, 6e-7].map(short => Unit.inches.number(4.7625 - short, 2))
+    == ["0.188", "0.188", "0.187"]
+}
+
 test "rounding up leaves a whole step alone, but not a nanometer more" {
   expect Unit.millimeters.round_up(31.7) == 31.7 and Unit.millimeters.round_up(31.700001) == 31.8
   expect Unit.inches.round_up(31.75) == read_length("1.25in")
