@@ -1,6 +1,4 @@
-import ./samples { fanned_seven, just_guitar, parallel, partch_guitar, steep_fan }
-
-fn board_of(text: Str) -> Board { build(design.read(text)) }
+import ./samples { board_of, fanned_seven, just_guitar, parallel, partch_guitar, steep_fan }
 
 test "an ordinary neck matches the usual table for 650 mm" {
   board = board_of(parallel("650", "650", "650", "tolerance 0"))

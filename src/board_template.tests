@@ -1,10 +1,7 @@
-import ./design
 import ./measure { paths }
-import ./samples { parallel }
+import ./samples { board_of, parallel }
 
-fn drawn(text: Str, unit: Unit = :millimeters) -> Text {
-  draw("Test", board.build(design.read(text)), unit)
-}
+fn drawn(text: Str, unit: Unit = :millimeters) -> Text { draw("Test", board_of(text), unit) }
 
 test "the outline runs from the nut to the overhang past the last fret" {
   outline = paths(drawn(parallel("600", "600", "600", "perpendicular 0")), ["outline"])[0]

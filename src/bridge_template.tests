@@ -1,10 +1,7 @@
-import ./design
 import ./measure { paths }
-import ./samples { parallel }
+import ./samples { board_of, parallel }
 
-fn drawn(text: Str, unit: Unit = :millimeters) -> Text {
-  draw("Test", board.build(design.read(text)), unit)
-}
+fn drawn(text: Str, unit: Unit = :millimeters) -> Text { draw("Test", board_of(text), unit) }
 
 test "each saddle is marked at its own length, beyond the end of the board" {
   svg = drawn(parallel("600", "601", "600", "perpendicular 0\ntolerance 0"))

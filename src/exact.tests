@@ -4,8 +4,10 @@ import ./board { Board }
 import ./bridge_template
 import ./design
 import ./instrument { Small }
+import ./measure { table_rows }
 import ./nut_template
 import ./report
+import ./samples { board_of }
 import ./units { Mm, Unit }
 
 // Thousandths of an inch.
@@ -29,8 +31,6 @@ fn Strings.balanced(take self) -> Strings {
   @gauges[@count() - 1] = @gauges[0]
   self
 }
-
-fn board_of(text: Str) -> Board { board.build(design.read(text)) }
 
 fn wires(built: Board, number: Int, unit: Unit) -> List<Mm> {
   built.frets[number - 1].pieces.map(piece => built.wire(piece, unit))
@@ -125,13 +125,6 @@ fn shown(length: Mm, parts: Int, unit: Unit, mm_places: Int = 2) -> Text {
   "{sign}{count / Int(10).pow(places)}.{(count % Int(10).pow(places)).zero_pad(places)}"
 }
 
-// The words of the rows in one of a report's tables.
-fn rows(printed: Str, heading: Str) -> List<List<Text>> {
-  section = printed.split_text("\n\n").first_where(text => text.starts_with(heading))
-    else panic("the report has that table")
-  section.lines()[2..].map(line => line.words().map(word => "{word}"))
-}
-
 // Each number is counted in halves of the digit that it's shown to, so many lengths are halfway.
 data Halves {
   extra_strings: Small,
@@ -186,24 +179,25 @@ test "a length that's halfway goes away from zero, in the report and on the temp
 
   for i, gauge in gauges {
     center = ((margin + gauges[..i].sum()) * 2 + gauge) * gaps + spare * (2 * i)
-    expect rows(printed, "Strings")[i][2..]
+    expect table_rows(printed, "Strings")[i][2..]
       == [shown(gauge, 1, unit, 3), shown(center, 2 * gaps, unit, 3)]
     expect nut.contains(
       ">{i + 1}: {shown(gauge, 1, unit, 3)} wide, centered at {shown(center, 2 * gaps, unit)}<"
     )
 
     across = gauges[0] - gauges[gaps] + spacing * (4 * i - 2 * gaps)
-    [_, setback, _, listed, forward, back] = rows(printed, "Saddles")[i] else panic("it has travel")
+    [_, setback, _, listed, forward, back] =
+      table_rows(printed, "Saddles")[i] else panic("it has travel")
     expect setback == shown(setbacks[i], 1, unit) and listed == shown(across, 4, unit)
     expect forward == shown(travel, 2, unit) and back == forward
     if setbacks[i] > 0 { expect bridge.contains("+ {setback} {unit.symbol} setback") }
   }
 
   for i in [0, gaps] {
-    expect rows(printed, "Strings")[i][1] == shown(length, 1, unit)
+    expect table_rows(printed, "Strings")[i][1] == shown(length, 1, unit)
     expect bridge.contains(">{i + 1}: {shown(length, 1, unit)} ")
-    expect rows(printed, "From the nut")[11][i + 1] == shown(length, 2, unit)
-    expect rows(printed, "From the nut")[23][i + 1] == shown(length * 3, 4, unit)
+    expect table_rows(printed, "From the nut")[11][i + 1] == shown(length, 2, unit)
+    expect table_rows(printed, "From the nut")[23][i + 1] == shown(length * 3, 4, unit)
   }
 }
 
@@ -218,6 +212,6 @@ test "an auto saddle that's halfway along goes away from zero too" (
     strings.lines("{length}", "auto", "{length}")
       + "nut-width 50\nheel-width 50\nequal 12\nfrets 1\nbridge-travel 10"
   )
-  saddles = rows(report.write(plan, board.build(plan), unit), "Saddles")
+  saddles = table_rows(report.write(plan, board.build(plan), unit), "Saddles")
   expect saddles.all(row => row[2] == shown(length, 1, unit))
 }

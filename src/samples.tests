@@ -1,4 +1,5 @@
 // Designs and notes that several modules' tests share.
+import ./board { Board }
 import ./design
 import ./fit { Target }
 import ./leeway { Leeway }
@@ -105,6 +106,8 @@ pub fn steep_fan(margin: F64, first: Int = 500, last: Int = 700) -> Text {
 }
 
 pub fn neck_of(text: Str) -> Neck { stringing.lay_out(design.read(text)) }
+
+pub fn board_of(text: Str) -> Board { board.build(design.read(text)) }
 
 // Three strings at the limits of what can be strung, or none if the design is refused.
 pub fn each_cramped_neck() -> Neck? {

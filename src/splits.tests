@@ -5,7 +5,7 @@ import ./design
 import ./fret { Fret }
 import ./instrument { Instrument, Small }
 import ./plane { Point, Ray }
-import ./samples { fanned_seven, just_guitar, partch_guitar }
+import ./samples { board_of, fanned_seven, just_guitar, partch_guitar }
 import ./stringing
 import ./units { to_float }
 
@@ -226,7 +226,7 @@ test "two strings' leeways may miss each other, or overlap, by a few picometers"
     tolerance 0.05
     """
   expect_best_frets(text)
-  frets = board.build(design.read(text)).frets
+  frets = board_of(text).frets
   expect not frets[6].is_split() and frets[9].is_split()
 }
 

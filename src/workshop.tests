@@ -6,7 +6,10 @@ import ./bridge { TooLittleTravel }
 import ./bridge_template
 import ./design
 import ./instrument { Instrument, Small }
-import ./measure { attribute, label_y, number, paths }
+import ./measure {
+  Printout, along, attribute, is_beside, label_y, middle, number, numbers_in, paths, room_between,
+  side, slant_degrees, sounding_share, y_on,
+}
 import ./nut_template
 import ./plane { Point }
 import ./report
@@ -16,10 +19,8 @@ import ./units { Unit, to_float }
 const default_margin = 3.0
 const default_overhang = 10.0
 
-// All that the maker is given.
-data Printout { board: Text, nut: Text, bridge: Text, report: Text }
-
-fn print(made: Instrument) -> Printout { print_design(made.each_design_text()) }
+// Runs the rest of the test once for each way of laying out the strings and edges.
+fn print_each_layout(made: Instrument) -> Printout { print_design(made.each_design_text()) }
 
 fn print_design(text: Str, unit: Unit = :millimeters) -> Printout {
   plan = design.read(text)
@@ -32,38 +33,8 @@ fn print_design(text: Str, unit: Unit = :millimeters) -> Printout {
   }
 }
 
-fn Printout.nuts(self) -> List<Point> { paths(@board, ["string"]).map(line => line[0]) }
-fn Printout.saddles(self) -> List<Point> { paths(@bridge, ["string"]).map(line => line[1]) }
-fn Printout.slots(self) -> List<List<Point>> { paths(@board, ["fret", "piece"]) }
-
-// The board's corners, starting at the nut on the first string's side.
-fn Printout.corners(self) -> List<Point> { paths(@board, ["outline"])[0] }
-
-fn middle(a: Point, b: Point) -> Point { Point { x: (a.x + b.x) / 2.0, y: (a.y + b.y) / 2.0 } }
-
-// The y at x of the line through a and b.
-fn y_on(a: Point, b: Point, x: F64) -> F64 { a.y + (b.y - a.y) * (x - a.x) / (b.x - a.x) }
-
-// The share of the string that's beyond the slot, or none if the slot isn't under it.
-fn sounding_share(nut: Point, saddle: Point, slot: [Point]) -> F64? {
-  if side(nut, saddle, slot[0]) * side(nut, saddle, slot[1]) > 0.0 { return none }
-  beyond = side(slot[0], slot[1], saddle)
-  beyond / (beyond - side(slot[0], slot[1], nut))
-}
-
-fn side(a: Point, b: Point, p: Point) -> F64 {
-  (b.x - a.x) * (p.y - a.y) - (b.y - a.y) * (p.x - a.x)
-}
-
-// The words of each row in one of the report's tables.
-fn Printout.rows(self, heading: Str) -> List<List<Str>> {
-  section = @report.split_text("\n\n").first_where(text => text.starts_with(heading))
-    else panic("the report has that table")
-  section.lines()[2..].map(line => line.words().list())
-}
-
 test "a neck that's cut on the lines plays each note once, as the report says" (made: Instrument) {
-  printed = print(made)
+  printed = print_each_layout(made)
   (nuts, saddles, slots) = (printed.nuts(), printed.saddles(), printed.slots())
   rows = printed.rows("Each wire")  // The fret, the length, the slant, and then the errors.
   positions = printed.rows("From the nut")
@@ -154,7 +125,7 @@ test "with a bridge's spacing, the heel has its margins or its width, as the rep
 }
 
 test "a slot ends at the edge of the board, or in the middle of a gap" (made: Instrument) {
-  printed = print(made)
+  printed = print_each_layout(made)
   (nuts, saddles, corners) = (printed.nuts(), printed.saddles(), printed.corners())
   for tip in printed.slots().flat_map(slot => slot) {
     centers = List.filled_by(nuts.size, i => y_on(nuts[i], saddles[i], tip.x))
@@ -176,7 +147,7 @@ test "a slot ends at the edge of the board, or in the middle of a gap" (made: In
 }
 
 test "the board ends along the fan, the overhang past the furthest slot" (made: Instrument) {
-  printed = print(made)
+  printed = print_each_layout(made)
   [_, first, last, _] = printed.corners() else panic("a board has four corners")
   tips = printed.slots().flat_map(slot => slot)
   room = tips.map(tip => side(first, last, tip) / (last.y - first.y))
@@ -195,7 +166,7 @@ test "the board ends along the fan, the overhang past the furthest slot" (made: 
 test "the nut has a notch under each string, with equal gaps between the margins" (
   made: Instrument,
 ) {
-  printed = print(made)
+  printed = print_each_layout(made)
   (nuts, saddles, corners) = (printed.nuts(), printed.saddles(), printed.corners())
   expect paths(printed.nut, ["outline"])[0][..2] == [corners[0], corners[3]]
   expect (corners[3].y - corners[0].y).is_near(made.nut_width(), 2e-4)
@@ -225,7 +196,7 @@ test "the nut has a notch under each string, with equal gaps between the margins
 test "the bridge's template lines up with the board, and has a cross at each saddle" (
   made: Instrument,
 ) {
-  printed = print(made)
+  printed = print_each_layout(made)
   expect paths(printed.bridge, ["outline"])[0] == printed.corners()[1..3]
 
   (arms, saddles) = (paths(printed.bridge, ["saddle"]), printed.saddles())
@@ -233,10 +204,6 @@ test "the bridge's template lines up with the board, and has a cross at each sad
   for at, arm in arms {
     expect middle(arm[0], arm[1]).distance_to(saddles[at / 2]) < 2e-4
   }
-}
-
-fn Printout.crosses(self) -> List<Point> {
-  paths(@bridge, ["saddle"]).chunks(2).map(arms => Point { x: arms[1][0].x, y: arms[0][0].y })
 }
 
 test "a setback moves its cross along the neck, and changes nothing else" (made: Instrument) {
@@ -263,16 +230,16 @@ test "a setback moves its cross along the neck, and changes nothing else" (made:
 }
 
 // Each saddle's bar is as long as its travel, and holds its cross where the report says.
-fn Printout.expect_travel(self, travel: F64) {
-  (bars, crosses) = (paths(@bridge, ["travel"]), @crosses())
-  expect bars.size == crosses.size and @bridge.contains("travel, from stop to stop")
+fn expect_travel(printed: Printout, travel: F64) {
+  (bars, crosses) = (paths(printed.bridge, ["travel"]), printed.crosses())
+  expect bars.size == crosses.size and printed.bridge.contains("travel, from stop to stop")
   for i, cross in crosses {
     expect bars[i].all(stop => stop.y == cross.y)
 
     (forward, back) = (cross.x - bars[i][0].x, bars[i][1].x - cross.x)
     expect forward >= 0.0 and back >= 0.0 and (forward + back).is_near(travel, 2e-4)
 
-    row = @rows("Saddles")[i]
+    row = printed.rows("Saddles")[i]
     expect number(row[4]).is_near(forward, 0.0052) and number(row[5]).is_near(back, 0.0052)
   }
 }
@@ -280,7 +247,7 @@ fn Printout.expect_travel(self, travel: F64) {
 test "a separate unit has its saddle in the middle of its travel" (made: Instrument) {
   text = each(made.design_text(), made.spaced(made.design_text()))
   printed = print_design(made.compensated(text) + "bridge-travel 15")
-  printed.expect_travel(15.0)
+  expect_travel(printed, 15.0)
   expect printed.rows("Saddles").all(row => row[4] == "7.50" and row[5] == "7.50")
   expect paths(printed.bridge, ["stops"]).is_empty() and not printed.bridge.contains("front stops")
 }
@@ -291,9 +258,6 @@ fn with_few_frets(made: Instrument) -> Instrument { Instrument { ..made, extra_f
 fn print_one_piece(made: Instrument, travel: F64, turns_fan: Bool) -> Printout {
   print_design(made.compensated(with_few_frets(made).one_piece_design_text(travel, turns_fan)))
 }
-
-// The numbers among the words of some text.
-fn numbers_in(text: Str) -> List<F64> { text.words().filter_map(word => word.to_float()) }
 
 // The travel that the program asks for, if it's offered just 0.1 mm.
 fn travel_asked(made: Instrument, turns_fan: Bool) -> F64 {
@@ -310,7 +274,7 @@ test "a one-piece bridge has its front stops in line, where they leave the most 
   turns_fan = each(true, false)
   travel = travel_asked(made, turns_fan) + 5.0
   printed = print_one_piece(made, travel, turns_fan)
-  printed.expect_travel(travel)
+  expect_travel(printed, travel)
 
   (bars, crosses, last) =
     (paths(printed.bridge, ["travel"]), printed.crosses(), made.string_count() - 1)
@@ -342,7 +306,7 @@ test "a one-piece bridge has its front stops in line, where they leave the most 
 test "the travel that a refusal asks for is enough, and 0.1 mm less isn't" (made: Instrument) {
   turns_fan = each(true, false)
   travel = travel_asked(made, turns_fan)
-  print_one_piece(made, travel, turns_fan).expect_travel(travel)
+  expect_travel(print_one_piece(made, travel, turns_fan), travel)
   if travel > 0.1 {
     expect print_one_piece(made, travel - 0.1, turns_fan) fails TooLittleTravel { .. }
   }
@@ -367,7 +331,7 @@ test "the travel that a refusal asks for in inches is enough, and 0.01 in less i
 test "each template labels each string beside it, with the sizes that are drawn" (
   made: Instrument,
 ) {
-  printed = print(made)
+  printed = print_each_layout(made)
   (nuts, saddles, corner) = (printed.nuts(), printed.saddles(), printed.corners()[0])
   stubs = paths(printed.nut, ["string"])
   for i, nut in nuts {
@@ -399,20 +363,8 @@ test "the board's template lists the report's wires, and both add them up" (made
   expect printed.report.contains("Fret wire    {total} {symbol}")
 }
 
-// The numbers on one line of the report's summary.
-fn Printout.summary(self, heading: Str) -> List<F64> {
-  line = @report.lines().first_where(text => text.starts_with(heading))
-    else panic("the summary has that line")
-  line.words().filter_map(word => word.trim_suffix("°,").to_float())
-}
-
-// It's positive if the last string's end is nearer to the bridge.
-fn slant_degrees(first: Point, last: Point) -> F64 {
-  (last.x - first.x).atan2(last.y - first.y).to_degrees()
-}
-
 test "the report's slants and its summary are those of the drawings" (made: Instrument) {
-  printed = print(made)
+  printed = print_each_layout(made)
   (nuts, saddles, rows) = (printed.nuts(), printed.saddles(), printed.rows("Each wire"))
   for at, slot in printed.slots() {
     expect number(rows[at][2].trim_suffix("°")).is_near(slant_degrees(slot[0], slot[1]), 0.052)
@@ -428,31 +380,6 @@ test "the report's slants and its summary are those of the drawings" (made: Inst
 
   pieces = List.filled_by(made.fret_count(), k => rows.count(row => row[0] == "{k + 1}"))
   expect printed.summary("Frets") == [F64(pieces.count(n => n == 1)), F64(pieces.count(n => n > 1))]
-}
-
-fn Printout.crowded_frets(self) -> List<Text> {
-  (_, some(rest)) = @report.cut_text("from the fret or nut before: ") else return []
-  rest.cut('\n').0.split_text(", ").map(word => "{word}")
-}
-
-// The least value from 0 to 1 of a function that falls and then rises.
-fn lowest(f: fn(F64) -> F64) -> F64 {
-  var low = 0.0, high = 1.0
-  while high - low > 1e-6 {
-    (left, right) = (0.51 * low + 0.49 * high, 0.49 * low + 0.51 * high)
-    if f(left) < f(right) { high = right } else { low = left }
-  }
-
-  f(low)
-}
-
-fn along(slot: [Point], share: F64) -> Point {
-  slot[0].moved((slot[1].x - slot[0].x) * share, (slot[1].y - slot[0].y) * share)
-}
-
-// Slides a pair of dividers along two slots, to where they're nearest.
-fn room_between(a: [Point], b: [Point]) -> F64 {
-  lowest(on_a => lowest(on_b => along(a, on_a).distance_to(along(b, on_b))))
 }
 
 test "the report warns of just the frets that are drawn within 2 mm of the one before" (
@@ -479,18 +406,12 @@ test "the report warns of just the frets that are drawn within 2 mm of the one b
   }
 }
 
-// Both ends of `slot` are on the bridge's side of the line through `other` if `sign` is -1, or on
-// the nut's side if it's 1, give or take `slack` millimeters.
-fn is_beside(slot: [Point], other: [Point], sign: F64, slack: F64) -> Bool {
-  slot.all(tip => sign * side(other[0], other[1], tip) / other[0].distance_to(other[1]) > -slack)
-}
-
-fn Printout.expect_slots_apart(self, slack: F64 = 0.0) {
-  (saddles, slots, corners) = (@saddles(), @slots(), @corners())
+fn expect_slots_apart(printed: Printout, slack: F64 = 0.0) {
+  (saddles, slots, corners) = (printed.saddles(), printed.slots(), printed.corners())
   expect slots.all(slot => is_beside(slot, [corners[0], corners[3]], -1.0, slack))
 
   // Two slots that don't touch have one that's wholly to one side of the other.
-  for i, nut in @nuts() {
+  for i, nut in printed.nuts() {
     under = slots.filter(slot => sounding_share(nut, saddles[i], slot) is not none)
     for index, slot in under {
       for before in under[..index] {
@@ -512,7 +433,7 @@ test "no slot touches the nut, or another under the same string" (
     made.spaced(plain, made.roomy_heel_width()),
     made.spaced(uneven),
   )
-  print_design(text).expect_slots_apart()
+  expect_slots_apart(print_design(text))
 }
 
 test "however wide the margins are, a board isn't drawn with slots that touch" (
@@ -523,11 +444,11 @@ test "however wide the margins are, a board isn't drawn with slots that touch" (
   printed = print_design(text) catch board.BoardError(_) { return }
 
   // The fan may come to a point a hair outside the board, and drawings are rounded to 0.0001 mm.
-  printed.expect_slots_apart(slack: 2e-4)
+  expect_slots_apart(printed, slack: 2e-4)
 }
 
 test "each template is full size, and no line runs off its page" (made: Instrument) {
-  printed = print(made)
+  printed = print_each_layout(made)
   for svg in [printed.board, printed.nut, printed.bridge] {
     view = attribute(svg, "viewBox")
     [left, top, width, height] = view.words().list() else panic("a viewBox has four numbers")
