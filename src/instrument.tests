@@ -52,90 +52,114 @@ pub fn Instrument.length(self, i: Int) -> F64 {
   F64(640 + (@fan - 4) * i) + F64(@strings[i].bend) / 2.0
 }
 
-fn Instrument.string_lines(self) -> Text {
-  var text = ""
-  for i, string in @strings[..@string_count()] {
-    text.add("string {@length(i)} {@thickness(i)} open {string.open}\n")
-  }
-
-  text
-}
-
-pub fn Instrument.design_text(self) -> Text {
-  @string_lines() + """
-    nut-width {@nut_width()}
-    heel-width {@heel_width()}
-    {@tuning.setting}
-    frets {@fret_count()}
-    perpendicular {@perpendicular}
-    tolerance {@tolerance}
-    """
-}
-
 // A heel that's wide enough for the strings, wherever the last fret is between nut and bridge.
 pub fn Instrument.roomy_heel_width(self) -> F64 {
   max(@nut_width(), @bridge_spacing() * F64(@string_count() - 1) + 4.0)
 }
 
-// Fits one of this instrument's designs to its bridge's spacing, in place of its heel width.
-pub fn Instrument.spaced(self, design: Str, heel_width: F64? = none) -> Text {
-  heel = if heel_width is some(width) { "heel-width {width}\n" } else { "" }
-  design.replace("heel-width", "# heel-width") + "\nbridge-spacing {@bridge_spacing()}\n{heel}"
+// One design for an instrument. A setting that's none is left out of its text.
+pub data Settings {
+  strings: List<Text>,
+  nut_width: F64,
+  heel_width: F64?,
+  margin: F64? = none,
+  scale: Text,
+  frets: Int,
+  perpendicular: Int?,
+  tolerance: Text,
+  bridge_spacing: F64? = none,
+  bridge_travel: Text? = none,
+  bridge_slant: F64? = none,
 }
 
-// Adds its setbacks to one of this instrument's designs, which all begin with their strings.
-pub fn Instrument.compensated(self, design: Str) -> Text {
-  var text = ""
-  for i, line in design.lines() {
-    text.add(if i < @string_count() { "{line} setback {@setback(i)}\n" } else { "{line}\n" })
-  }
+pub fn Settings.text(self) -> Text {
+  @strings.join("\n")
+    + "\nnut-width {@nut_width}\n{@scale}\nfrets {@frets}\ntolerance {@tolerance}\n"
+    + line_for("heel-width", @heel_width)
+    + line_for("margin", @margin)
+    + line_for("perpendicular", @perpendicular)
+    + line_for("bridge-spacing", @bridge_spacing)
+    + line_for("bridge-travel", @bridge_travel)
+    + line_for("bridge-slant", @bridge_slant)
+}
 
-  text
+fn line_for<T: Shown>(name: Str, setting: T?) -> Text {
+  if setting is some(value) { "{name} {value}\n" } else { "" }
+}
+
+pub fn Instrument.plain_design(self) -> Settings {
+  Settings {
+    strings: List.filled_by(@string_count(), i => {
+      "string {@length(i)} {@thickness(i)} open {@strings[i].open}"
+    }),
+    nut_width: @nut_width(),
+    heel_width: @heel_width(),
+    scale: @tuning.setting,
+    frets: @fret_count(),
+    perpendicular: @perpendicular,
+    tolerance: "{@tolerance}",
+  }
+}
+
+// Fits one of this instrument's designs to its bridge's spacing, in place of its heel width.
+pub fn Instrument.spaced(self, design: Settings, heel_width: F64? = none) -> Settings {
+  Settings { ..design, heel_width, bridge_spacing: @bridge_spacing() }
+}
+
+// Adds its setbacks to one of this instrument's designs.
+pub fn Instrument.compensated(self, design: Settings) -> Settings {
+  strings = List.filled_by(@string_count(), i => "{design.strings[i]} setback {@setback(i)}")
+  Settings { ..design, strings }
 }
 
 // On a one-piece bridge, which turns the fan unless the perpendicular fret is kept.
-pub fn Instrument.one_piece_design_text(self, travel: F64, turns_fan: Bool) -> Text {
-  var text = @spaced(@design_text())
-  if turns_fan { text = text.replace("perpendicular", "# perpendicular") }
-  text + "bridge-travel {travel.to_fixed(1)}\nbridge-slant {@bridge_degrees()}\n"
+pub fn Instrument.one_piece_design(self, travel: F64, turns_fan: Bool) -> Settings {
+  Settings {
+    ..@spaced(@plain_design()),
+    perpendicular: if turns_fan { none } else { @perpendicular },
+    bridge_travel: travel.to_fixed(1),
+    bridge_slant: @bridge_degrees(),
+  }
 }
 
-// The instrument with each way of laying out its strings and edges.
-pub fn Instrument.each_design_text(self) -> Text {
-  plain = @design_text()
+// Runs the rest of the test once for each way of laying out the strings and edges.
+pub fn Instrument.each_layout(self) -> Settings {
+  plain = @plain_design()
   each(
     plain,
     @spaced(plain),
     @spaced(plain, @roomy_heel_width()),
-    @one_piece_design_text(15.0, turns_fan: true),
+    @one_piece_design(15.0, turns_fan: true),
   )
 }
 
 // The same strings, with a scale whose steps are from 2 to 14 cents, or about 0.7 to 5 mm.
-pub fn Instrument.dense_design_text(self, steps: [Small]) -> Text {
-  notes = List.filled_by(steps.size, i => "{steps[..i + 1].sum(step => 2 + step)}c")
-  @string_lines() + """
-    nut-width {@nut_width()}
-    heel-width {@nut_width() + 0.25}
-    notes {notes.join(" ")}
-    frets {@fret_count()}
-    perpendicular {20 * @perpendicular}
-    tolerance {F64(@tolerance) / 20.0}
-    """
+pub fn Instrument.dense_design(self, steps: [Small]) -> Settings {
+  Settings {
+    ..@plain_design(),
+    heel_width: @nut_width() + 0.25,
+    scale: scale_of(steps.map(step => 2 + step)),
+    perpendicular: 20 * @perpendicular,
+    tolerance: "{F64(@tolerance) / 20.0}",
+  }
 }
 
 // The same strings, with steps of 9 to 45 cents and a tolerance of up to 4, so that a wire can be
 // in tune and still be well on its way to the next fret.
-pub fn Instrument.uneven_design_text(self, steps: [Small], margin: F64 = 3.0) -> Text {
-  notes = List.filled_by(steps.size, i => "{steps[..i + 1].sum(step => 9 + 3 * step)}c")
+pub fn Instrument.uneven_design(self, steps: [Small], margin: F64 = 3.0) -> Settings {
   nut_width = @nut_width() + 2.0 * (margin - 3.0)
-  @string_lines() + """
-    nut-width {nut_width}
-    heel-width {nut_width + 0.5}
-    margin {margin}
-    notes {notes.join(" ")}
-    frets {@fret_count()}
-    perpendicular {5 * @perpendicular}
-    tolerance {(F64(@tolerance) / 3.0).to_fixed(3)}
-    """
+  Settings {
+    ..@plain_design(),
+    nut_width,
+    heel_width: nut_width + 0.5,
+    margin,
+    scale: scale_of(steps.map(step => 9 + 3 * step)),
+    perpendicular: 5 * @perpendicular,
+    tolerance: (F64(@tolerance) / 3.0).to_fixed(3),
+  }
+}
+
+// The setting for a scale with these steps, in cents.
+fn scale_of(steps: [Int]) -> Text {
+  "notes " + List.filled_by(steps.size, i => "{steps[..i + 1].sum()}c").join(" ")
 }

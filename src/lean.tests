@@ -85,14 +85,14 @@ test "of an example's equally good splits, the one that leans least is used" {
 }
 
 test "of any fret's equally good splits, the one that leans least is used" (made: Instrument) {
-  expect_best_ranked(made.each_design_text())
+  expect_best_ranked(made.each_layout().text())
 }
 
 test "the split that leans least is used where close frets hold each other's wires back" (
   made: Instrument,
   steps: [Small; 3],
 ) {
-  expect_best_ranked(each(made.dense_design_text(steps), made.uneven_design_text(steps)))
+  expect_best_ranked(each(made.dense_design(steps), made.uneven_design(steps)).text())
 }
 
 test "the split that leans least is used on twelve strings" (bends: [Small; 12], fan: Small) {

@@ -198,7 +198,7 @@ test "no playable split of an example's fret has fewer pieces, or as many and le
 test "no playable split of any fret has fewer pieces, or as many and less error" (
   made: Instrument,
 ) {
-  expect_best_frets(made.each_design_text())
+  expect_best_frets(made.each_layout().text())
 }
 
 test "no playable split of a fret in Partch's scale has fewer pieces, or as many and less error" {
@@ -209,8 +209,8 @@ test "no playable split is better where close frets hold each other's wires back
   made: Instrument,
   steps: [Small; 3],
 ) {
-  uneven = made.uneven_design_text(steps)
-  expect_best_frets(each(made.dense_design_text(steps), uneven, made.spaced(uneven)))
+  uneven = made.uneven_design(steps)
+  expect_best_frets(each(made.dense_design(steps), uneven, made.spaced(uneven)).text())
 }
 
 test "two strings' leeways may miss each other, or overlap, by a few picometers" {
@@ -253,7 +253,7 @@ test "frets are said to cross just where no way of splitting would keep them apa
   made: Instrument,
   steps: [Small; 3],
 ) {
-  text = made.uneven_design_text(steps, margin: each(300.0, 500.0, 800.0))
+  text = made.uneven_design(steps, margin: each(300.0, 500.0, 800.0)).text()
   plan = design.read(text)
   _ = board.build(plan) catch board.BoardError(problem) {
     // On so wide a board, a slot's tip may reach the saddles, and that reason comes first.

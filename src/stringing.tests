@@ -44,7 +44,7 @@ test "auto saddles are evenly spaced on a straight bridge" {
 }
 
 test "strings of any length cross the bridge's line evenly spaced" (made: Instrument) {
-  neck = neck_of(made.design_text())
+  neck = neck_of(made.plain_design().text())
   ys = neck.strings.map(string => string.path.meet(neck.bridge).y)
   for i in 1..ys.size { expect (ys[i] - ys[i - 1]).is_near(ys[1] - ys[0], 1e-9) }
 }

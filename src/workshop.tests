@@ -5,7 +5,7 @@ import ./board_template
 import ./bridge { TooLittleTravel }
 import ./bridge_template
 import ./design
-import ./instrument { Instrument, Small }
+import ./instrument { Instrument, Settings, Small }
 import ./measure {
   Printout, along, attribute, is_beside, label_y, middle, number, numbers_in, paths, room_between,
   side, slant_degrees, sounding_share, y_on,
@@ -20,10 +20,10 @@ const default_margin = 3.0
 const default_overhang = 10.0
 
 // Runs the rest of the test once for each way of laying out the strings and edges.
-fn print_each_layout(made: Instrument) -> Printout { print_design(made.each_design_text()) }
+fn print_each_layout(made: Instrument) -> Printout { print_design(made.each_layout()) }
 
-fn print_design(text: Str, unit: Unit = :millimeters) -> Printout {
-  plan = design.read(text)
+fn print_design(settings: Settings, unit: Unit = :millimeters) -> Printout {
+  plan = design.read(settings.text())
   built = board.build(plan)
   Printout {
     board: board_template.draw("", built, unit),
@@ -73,7 +73,7 @@ test "a neck that's cut on the lines plays each note once, as the report says" (
 test "the outer strings keep their margins at the last fret, however they're tuned" (
   made: Instrument,
 ) {
-  printed = print_design(made.design_text())
+  printed = print_design(made.plain_design())
   corners = printed.corners()
   (i, outward, edge) = each(
     (0, -1.0, [corners[0], corners[1]]),
@@ -90,7 +90,7 @@ test "the outer strings keep their margins at the last fret, however they're tun
 }
 
 test "saddles are at the bridge's spacing, centered between the outer notches" (made: Instrument) {
-  printed = print_design(made.spaced(made.design_text()))
+  printed = print_design(made.spaced(made.plain_design()))
   (nuts, saddles, last) = (printed.nuts(), printed.saddles(), made.string_count() - 1)
   for i in 1..=last {
     expect (saddles[i].y - saddles[i - 1].y).is_near(made.bridge_spacing(), 2e-4)
@@ -103,7 +103,7 @@ test "with a bridge's spacing, the heel has its margins or its width, as the rep
   made: Instrument,
 ) {
   width: F64? = each(none, made.roomy_heel_width())
-  printed = print_design(made.spaced(made.design_text(), width))
+  printed = print_design(made.spaced(made.plain_design(), width))
   corners = printed.corners()
   var reaches = List<F64>(), margins = List<F64>()
   for (i, outward, from, to) in [(0, -1.0, 0, 1), (made.string_count() - 1, 1.0, 3, 2)] {
@@ -207,8 +207,8 @@ test "the bridge's template lines up with the board, and has a cross at each sad
 }
 
 test "a setback moves its cross along the neck, and changes nothing else" (made: Instrument) {
-  text = made.each_design_text()
-  (before, after) = (print_design(text), print_design(made.compensated(text)))
+  settings = made.each_layout()
+  (before, after) = (print_design(settings), print_design(made.compensated(settings)))
   expect after.board == before.board and after.nut == before.nut
 
   others = [before, after].map(printed => {
@@ -245,8 +245,8 @@ fn expect_travel(printed: Printout, travel: F64) {
 }
 
 test "a separate unit has its saddle in the middle of its travel" (made: Instrument) {
-  text = each(made.design_text(), made.spaced(made.design_text()))
-  printed = print_design(made.compensated(text) + "bridge-travel 15")
+  settings = each(made.plain_design(), made.spaced(made.plain_design()))
+  printed = print_design(Settings { ..made.compensated(settings), bridge_travel: "15" })
   expect_travel(printed, 15.0)
   expect printed.rows("Saddles").all(row => row[4] == "7.50" and row[5] == "7.50")
   expect paths(printed.bridge, ["stops"]).is_empty() and not printed.bridge.contains("front stops")
@@ -256,7 +256,7 @@ test "a separate unit has its saddle in the middle of its travel" (made: Instrum
 fn with_few_frets(made: Instrument) -> Instrument { Instrument { ..made, extra_frets: 0 } }
 
 fn print_one_piece(made: Instrument, travel: F64, turns_fan: Bool) -> Printout {
-  print_design(made.compensated(with_few_frets(made).one_piece_design_text(travel, turns_fan)))
+  print_design(made.compensated(with_few_frets(made).one_piece_design(travel, turns_fan)))
 }
 
 // The travel that the program asks for, if it's offered just 0.1 mm.
@@ -299,7 +299,7 @@ test "a one-piece bridge has its front stops in line, where they leave the most 
     outer = [0, last].map(i => crosses[i].moved(-made.setback(i), 0.0))
     expect slant_degrees(outer[0], outer[1]).is_near(made.bridge_degrees(), 0.002)
   } else {
-    expect printed.board == print_design(made.spaced(with_few_frets(made).design_text())).board
+    expect printed.board == print_design(made.spaced(with_few_frets(made).plain_design())).board
   }
 }
 
@@ -315,12 +315,13 @@ test "the travel that a refusal asks for is enough, and 0.1 mm less isn't" (made
 test "the travel that a refusal asks for in inches is enough, and 0.01 in less isn't" (
   made: Instrument,
 ) {
-  text = made.compensated(with_few_frets(made).one_piece_design_text(0.1, each(true, false)))
-  _ = print_design(text, :inches) catch TooLittleTravel(refusal) {
+  settings = made.compensated(with_few_frets(made).one_piece_design(0.1, each(true, false)))
+  _ = print_design(settings, :inches) catch TooLittleTravel(refusal) {
     asked = numbers_in(refusal.message(:inches))[0]
-    offers = [asked, asked - 0.01].map(
-      inches => text.replace("travel 0.1", "travel {inches.to_fixed(2)}in")
-    )
+    offers = [asked, asked - 0.01].map(inches => {
+      Settings { ..settings, bridge_travel: "{inches.to_fixed(2)}in" }
+    })
+
     expect print_design(offers[0], :inches) succeeds
     if asked > 0.01 {
       expect print_design(offers[1], :inches) fails TooLittleTravel { .. }
@@ -351,7 +352,7 @@ test "each template labels each string beside it, with the sizes that are drawn"
 
 test "the board's template lists the report's wires, and both add them up" (made: Instrument) {
   (unit, places, symbol) = each((Unit.millimeters, 1, "mm"), (Unit.inches, 2, "in"))
-  printed = print_design(made.each_design_text(), unit)
+  printed = print_design(made.each_layout(), unit)
   rows = printed.rows("Each wire")
   for fret in 1..=made.fret_count() {
     lengths = rows.filter(row => row[0] == "{fret}").map(row => row[1]).join(" + ")
@@ -386,7 +387,7 @@ test "the report warns of just the frets that are drawn within 2 mm of the one b
   made: Instrument,
   steps: [Small; 3],
 ) {
-  printed = print_design(made.dense_design_text(steps))
+  printed = print_design(made.dense_design(steps))
   (nuts, saddles, slots) = (printed.nuts(), printed.saddles(), printed.slots())
   corners = printed.corners()
 
@@ -425,23 +426,23 @@ test "no slot touches the nut, or another under the same string" (
   made: Instrument,
   steps: [Small; 3],
 ) {
-  (plain, uneven) = (made.design_text(), made.uneven_design_text(steps))
-  text = each(
+  (plain, uneven) = (made.plain_design(), made.uneven_design(steps))
+  settings = each(
     plain,
-    made.dense_design_text(steps),
+    made.dense_design(steps),
     uneven,
     made.spaced(plain, made.roomy_heel_width()),
     made.spaced(uneven),
   )
-  expect_slots_apart(print_design(text))
+  expect_slots_apart(print_design(settings))
 }
 
 test "however wide the margins are, a board isn't drawn with slots that touch" (
   made: Instrument,
   steps: [Small; 3],
 ) {
-  text = made.uneven_design_text(steps, margin: each(30.0, 300.0, 3000.0))
-  printed = print_design(text) catch board.BoardError(_) { return }
+  settings = made.uneven_design(steps, margin: each(30.0, 300.0, 3000.0))
+  printed = print_design(settings) catch board.BoardError(_) { return }
 
   // The fan may come to a point a hair outside the board, and drawings are rounded to 0.0001 mm.
   expect_slots_apart(printed, slack: 2e-4)
@@ -464,8 +465,8 @@ test "each template is full size, and no line runs off its page" (made: Instrume
 test "in inches, every line but the ruler is drawn in the same place on a full-size page" (
   made: Instrument,
 ) {
-  text = made.compensated(made.each_design_text())
-  (metric, inches) = (print_design(text), print_design(text, :inches))
+  settings = made.compensated(made.each_layout())
+  (metric, inches) = (print_design(settings), print_design(settings, :inches))
   pens = Pen.all.filter(pen => pen != :ruler).map(pen => pen.name)
   for (before, svg) in [
     (metric.board, inches.board),
@@ -482,7 +483,7 @@ test "in inches, every line but the ruler is drawn in the same place on a full-s
 }
 
 test "a wire that's cut in inches fills its slot, with under 0.01 in to spare" (made: Instrument) {
-  printed = print_design(made.each_design_text(), :inches)
+  printed = print_design(made.each_layout(), :inches)
   rows = printed.rows("Each wire")
   for at, slot in printed.slots() {
     expect -2e-4 <= 25.4 * number(rows[at][1]) - slot[0].distance_to(slot[1]) <= 0.2542
