@@ -96,7 +96,7 @@ It's also proved that no file is written unless the board was built, and none wi
 The proofs don't cover the geometry, which is done in floating point. They take the program's word for a note's ideal point, for a string's strip and its own places, for where two lines cross, and for an error in cents. They don't say that a string runs through its notch, that the report and the templates show the board that was built, or that any design is accepted.
 
 Only tested:
-- All of that geometry, the drawings and the report. src/workshop.tests measures the SVGs of generated fanned, tapered instruments, all of which have to be accepted, apart from some with huge margins. It compares the pitches that they'd play with the scale and the report, and checks the wires, the ends of the slots, that no slots touch, the notches, the saddles, the strings' labels, the margins at the last fret, the warning about crowded frets and the size of the page.
+- All of that geometry, the drawings and the report. The tests in src/workshop measure the SVGs of generated fanned, tapered instruments, all of which have to be accepted, apart from some with huge margins. They compare the pitches that they'd play with the scale and the report, and check the wires, the ends of the slots, that no slots touch, the notches, the saddles, the strings' labels, the margins at the last fret, the warning about crowded frets and the size of the page.
 - That the saddles are at the bridge's spacing and slant, that a setback moves only its cross, and the heel's width and margins. Those instruments are measured with and without a bridge's settings, along with each saddle's travel and the travel that a refusal asks for. The front stops' 1 mm from the board is tested at its limit.
 - That a fret is split only when it has to be, into the fewest pieces with the least error, and that no wire is too steep. This is compared with trying every split, on parallel strings, on those instruments and on scales whose frets hold each other back (src/splits.tests).
 - That a tie between splits goes to the one that leans least from the fan. This is compared with ranking every split, on up to twelve strings (src/lean.tests).
