@@ -69,13 +69,18 @@ spec fn held_back(pieces: [Piece], row: [Target]) -> Bool {
   }
 }
 
+// All that's asked of any fret, however it's split.
+spec fn plays_row(fret: Fret, row: [Target], tolerance: Tolerance) -> Bool {
+  in_tune(fret.stops, row, tolerance)
+    and one_wire_each(fret.pieces, row.size)
+    and on_their_wires(fret.stops, fret.pieces, row)
+    and held_back(fret.pieces, row)
+}
+
 // Uses as few pieces as it can. Of the ways to do that whose worst error is least, it takes the one
 // that leans least from the fan.
 pub fn place(neck: Neck, row: [Target], tolerance: Tolerance) -> Fret {
-  claim in_tune(result.stops, row, tolerance)
-  claim one_wire_each(result.pieces, row.size)
-  claim on_their_wires(result.stops, result.pieces, row)
-  claim held_back(result.pieces, row)
+  claim plays_row(result, row, tolerance)
 
   var best = fewest_pieces(neck, row, tolerance)
   while best.is_split() {
@@ -94,46 +99,42 @@ fn follow_fan(neck: Neck, row: [Target], tolerance: Tolerance, longest: Fret) ->
   claim result.pieces.size <= longest.pieces.size
   claim every stop in result.stops { stop.error().abs() <= longest.worst_error() }
 
-  claim in_tune(result.stops, row, tolerance)
-  claim one_wire_each(result.pieces, row.size)
-  claim on_their_wires(result.stops, result.pieces, row)
-  claim held_back(result.pieces, row)
+  claim plays_row(result, row, tolerance)
 
   worst = longest.worst_error()
   sizes = lean.least_split(row.size, longest.pieces.map(piece => piece.first), (first, end) => {
-    run = try whole_run(neck, row[first..end], tolerance, worst)
+    run = try run_no_worse_than(worst, neck, row[first..end], tolerance)
     lean.from_fan(run.line, row[first..end])
   })
 
-  var stops = List<Stop>(), pieces = List<Piece>()
-  while stops.size < row.size {
-    invariant one_wire_each(pieces, stops.size) and on_their_wires(stops, pieces, row)
-
-    first = stops.size
-    run = whole_run(neck, row[first..first + sizes[pieces.size]], tolerance, worst)
+  moved = join_runs(row, (rest, index) => {
+    run_no_worse_than(worst, neck, rest[..sizes[index]], tolerance)
       else panic("the search tried each of its pieces")
-    stops.extend(run.stops)
-    pieces.push(Piece { first, end: stops.size, line: run.line })
-  }
+  })
 
-  Fret { stops, pieces }
+  prove every stop in moved.stops { stop.error().abs() <= tolerance }
+  moved
 }
 
 // A line that suits some strings suits any part of them, so it's never worse to take a longer
 // piece.
 fn fewest_pieces(neck: Neck, row: [Target], tolerance: Tolerance) -> Fret {
-  claim in_tune(result.stops, row, tolerance)
-  claim one_wire_each(result.pieces, row.size)
-  claim on_their_wires(result.stops, result.pieces, row)
-  claim held_back(result.pieces, row)
+  claim plays_row(result, row, tolerance)
 
+  join_runs(row, (rest, _) => longest_run(neck, rest, tolerance))
+}
+
+// Builds a fret a piece at a time. `next_run` is given the rest of the row and the piece's index,
+// and takes one or more strings from the start of that rest.
+fn join_runs(row: [Target], next_run: fn([Target], Int) -> Run) -> Fret {
   var stops = List<Stop>(), pieces = List<Piece>()
   while stops.size < row.size {
     // The pieces so far make a whole fret for the strings so far.
     invariant one_wire_each(pieces, stops.size) and on_their_wires(stops, pieces, row)
+    invariant held_back(pieces, row) and every i in 0..stops.size { stops[i].ideal == row[i].ideal }
 
     first = stops.size
-    run = longest_run(neck, row[first..], tolerance)
+    run = next_run(row[first..], pieces.size)
     stops.extend(run.stops)
     pieces.push(Piece { first, end: stops.size, line: run.line })
   }
@@ -158,17 +159,17 @@ fn longest_run(neck: Neck, row: [Target], tolerance: Tolerance) -> Run {
   claim every i in 0..result.stops.size { row[i].leeway.holds(result.line) }
 
   // Most frets are straight, so try that first.
-  if row.size >= 2 and straight_run(neck, row, tolerance) is some(whole) { return whole }
+  if row.size >= 2 and shared_run(neck, row, tolerance) is some(whole) { return whole }
 
   var run = lone_run(row[0])
-  for size in 2..row.size { run = straight_run(neck, row[..size], tolerance) else break }
+  for size in 2..row.size { run = shared_run(neck, row[..size], tolerance) else break }
 
   run
 }
 
-// One line for all of `row`, or none if it would leave an error above `worst`. The line is fitted
-// for `tolerance`, so that any run that's been found before is found again.
-fn whole_run(neck: Neck, row: [Target], tolerance: Tolerance, worst: Cents) -> Run? {
+// The lone or shared run for all of `row`, or none if it would leave an error above `worst`. It's
+// fitted for `tolerance`, so that any run that's been found before is found again.
+fn run_no_worse_than(worst: Cents, neck: Neck, row: [Target], tolerance: Tolerance) -> Run? {
   require row.size > 0
   claim if result is some(run) { in_tune(run.stops, row, tolerance) and on_its_line(run, row) }
   claim if result is some(run) {
@@ -176,7 +177,7 @@ fn whole_run(neck: Neck, row: [Target], tolerance: Tolerance, worst: Cents) -> R
       and every stop in run.stops { stop.error().abs() <= worst }
   }
 
-  run = if row is [lone] { lone_run(lone) } else { try straight_run(neck, row, tolerance) }
+  run = if row is [lone] { lone_run(lone) } else { try shared_run(neck, row, tolerance) }
   if run.stops.all(stop => stop.error().abs() <= worst) { run } else { none }
 }
 
@@ -190,8 +191,8 @@ fn lone_run(target: Target) -> Run {
   Run { line, stops: [exact] }
 }
 
-// Returns none if even the best playable line leaves a string out of tune.
-fn straight_run(neck: Neck, row: [Target], tolerance: Tolerance) -> Run? {
+// The best playable line for two or more strings to share, or none if it leaves one out of tune.
+fn shared_run(neck: Neck, row: [Target], tolerance: Tolerance) -> Run? {
   require row.size >= 2
   claim if result is some(run) { in_tune(run.stops, row, tolerance) and on_its_line(run, row) }
   claim if result is some(run) {
