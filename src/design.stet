@@ -69,26 +69,35 @@ type Draft {
   bridge_slant: F64? = none,
 }
 
-pub fn read(text: Str) -> Design { read_with(text, least_bare_thickness) }
+pub fn read(text: Str) -> Design {
+  var draft = Draft {}
+  for_each_setting(text, (name, values) => {
+    draft.set(name, values)
+    if name == "string" { check_gauge(thickness: values[1]) }
+  })
+
+  draft.finish()
+}
 
 // Whether the text is a whole design, even if its gauges still need their units.
 pub fn is_whole(text: Str) -> Bool {
-  _ = read_with(text, least_bare: 0) catch Mistake(_) { return false }
+  var draft = Draft {}
+  for_each_setting(text, (name, values) => draft.set(name, values)) catch Mistake(_) {
+    return false
+  }
+
+  _ = draft.finish() catch Mistake(_) { return false }
   true
 }
 
-fn read_with(text: Str, least_bare: Mm) -> Design {
-  var draft = Draft {}
+// Passes on each setting's name and values, and adds the line's number to any mistake in it.
+fn for_each_setting(text: Str, handle: fn(Str, [Str]) fails Mistake) {
   for index, line in with_lf_endings(text.trim_prefix("\u{feff}")).lines() {
     words = line.words().list()
     comment = words.find_where(word => word.starts_with("#")) else words.size
     if comment == 0 { continue }
-    draft.set(words[0], words[1..comment], least_bare) catch e {
-      fail Mistake { ..e, line: index + 1 }
-    }
+    handle(words[0], words[1..comment]) catch e { fail Mistake { ..e, line: index + 1 } }
   }
-
-  draft.finish()
 }
 
 fn with_lf_endings(take text: Text) -> Text {
@@ -98,9 +107,9 @@ fn with_lf_endings(take text: Text) -> Text {
 
 fn mistake(take message: Text) -> Mistake { Mistake { message } }
 
-fn Draft.set(edit self, name: Str, values: [Str], least_bare: Mm) {
+fn Draft.set(edit self, name: Str, values: [Str]) {
   match name {
-    "string" => @strings.push(read_string(values, least_bare))
+    "string" => @strings.push(read_string(values))
     "title" => set_once(edit @title, name, values.join(" "))
     "nut-width" => set_once(edit @nut_width, name, read_length(only(name, values)))
     "heel-width" => set_once(edit @heel_width, name, read_length(only(name, values)))
@@ -165,7 +174,7 @@ fn only(name: Str, values: [Str]) -> Str {
   value
 }
 
-fn read_string(values: [Str], least_bare: Mm) -> StringPlan {
+fn read_string(values: [Str]) -> StringPlan {
   var open: u32 = 0, setback: Setback? = none
   match values {
     [_, _] => {}
@@ -181,17 +190,14 @@ fn read_string(values: [Str], least_bare: Mm) -> StringPlan {
   }
 
   length: Length? = if values[0] == "auto" { none } else { read_length(values[0]) }
-  StringPlan { length, thickness: read_thickness(values[1], least_bare), open, setback }
+  StringPlan { length, thickness: read_length(values[1]), open, setback }
 }
 
-fn read_thickness(word: Str, least_bare: Mm) -> Length {
-  thickness = read_length(word)
-  if Mm.read(word) is some(bare) and bare < least_bare {
-    limit = least_bare.text().without_trailing_zeros()
-    fail mistake("a thickness under {limit} needs its unit: write {word}in or {word}mm")
+fn check_gauge(thickness: Str) {
+  if Mm.read(thickness) is some(bare) and bare < least_bare_thickness {
+    limit = least_bare_thickness.text().without_trailing_zeros()
+    fail mistake("a thickness under {limit} needs its unit: write {thickness}in or {thickness}mm")
   }
-
-  thickness
 }
 
 fn read_equal(values: [Str]) -> Scale {

@@ -154,6 +154,18 @@ test "a thickness that could be in inches is never taken for millimeters unless 
   }
 }
 
+test "a bare gauge is reported after any other mistake on its line, and before a later line's" {
+  expect complaint("string x 0.01").starts_with("1: 'x' isn't a length")
+  expect complaint("string 600 0").starts_with("1: '0' isn't a length")
+  expect complaint("string 600 0.01\nwidth 3").starts_with("1: a thickness under 0.15")
+}
+
+test "a design is whole even with bare gauges, but not with any other mistake" {
+  bare = least + "string 700 0.01\n"
+  expect is_whole(least) and is_whole(bare)
+  expect not is_whole(bare + "width 3") and not is_whole(bare.replace("frets 12", ""))
+}
+
 test "only a thickness needs its unit when it's small" {
   expect read(least + "margin 0.1\noverhang 0.1\nstring 0.1 1 setback 0.1") succeeds
 }
