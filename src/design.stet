@@ -217,17 +217,17 @@ fn read_notes(values: [Str]) -> Scale {
 }
 
 fn read_note(word: Str) -> F64 {
-  scale.read_note(word) else fail mistake("'{word}' isn't a note, such as 3/2, 7\\12 or 702c")
+  scale.try_read_note(word) else fail mistake("'{word}' isn't a note, such as 3/2, 7\\12 or 702c")
 }
 
 fn read_length(word: Str) -> Length {
-  units.read_length(word) else fail mistake(
+  units.try_read_length(word) else fail mistake(
     "'{word}' isn't a length above 0 and up to 100 m, with up to six decimals, such as 647.7 or 25.5in"
   )
 }
 
 fn read_setback(word: Str) -> Setback {
-  units.read_setback(word) else fail mistake(
+  units.try_read_setback(word) else fail mistake(
     "'{word}' isn't a setback from 0 to 100 m, with up to six decimals, such as 2.5 or 0.1in"
   )
 }

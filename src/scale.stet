@@ -13,21 +13,22 @@ pub table ScaleError | message: Str {
 }
 
 // Reads a ratio such as "3/2" or "2", equal steps of an octave such as "7\12", or "701.955c".
-pub fn read_note(word: Str) -> F64? {
+// Any other word gives none.
+pub fn try_read_note(word: Str) -> F64? {
   if word.strip_suffix("c") is some(digits) { return units.to_float(try ExactCents.read(digits)) }
 
   if word.cut('\\') is (steps, some(divisions)) {
-    return cents_per_octave * (try read_positive(steps)) / (try read_positive(divisions))
+    return cents_per_octave * (try try_read_positive(steps)) / (try try_read_positive(divisions))
   }
 
   (above, below) = word.cut('/')
-  ratio = (try read_positive(above)) / (try read_positive(below else "1"))
+  ratio = (try try_read_positive(above)) / (try try_read_positive(below else "1"))
   cents_per_octave * ratio.log2()
 }
 
 type ExactCents = Decimal(9)
 
-fn read_positive(digits: Str) -> F64? {
+fn try_read_positive(digits: Str) -> F64? {
   number = try digits.to_u64()
   if number == 0 { none } else { F64(number) }
 }

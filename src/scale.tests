@@ -1,4 +1,4 @@
-fn note(word: Str) -> F64 { read_note(word) else panic("that's a note") }
+fn note(word: Str) -> F64 { try_read_note(word) else panic("that's a note") }
 
 fn just_major() -> Scale {
   Scale.of_notes("9/8 5/4 4/3 3/2 5/3 15/8 2".words().map(word => note(word)))
@@ -12,7 +12,8 @@ test "a note is a ratio, equal steps or cents" {
 }
 
 test "what isn't a note is refused" {
-  expect read_note(each("", "c", "3/", "/2", "3/0", "0/2", "-3/2", "1.5", `7\0`, "1e999c")) is none
+  expect try_read_note(each("", "c", "3/", "/2", "3/0", "0/2", "-3/2", "1.5", `7\0`, "1e999c"))
+    is none
 }
 
 test "twelve equal steps halve the string at each twelfth fret" {

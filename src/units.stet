@@ -19,12 +19,13 @@ pub const float_error = 1e-9
 pub const cents_per_octave = 1200.0
 const mm_per_inch: Mm = 25.4
 
-pub fn read_length(word: Str) -> Length? { Length.of(try read_mm(word)) }
+// Each `try_read` gives none for a bad word. src/design.stet turns that into a mistake.
+pub fn try_read_length(word: Str) -> Length? { Length.of(try try_read_mm(word)) }
 
-pub fn read_setback(word: Str) -> Setback? { Setback.of(try read_mm(word)) }
+pub fn try_read_setback(word: Str) -> Setback? { Setback.of(try try_read_mm(word)) }
 
 // Reads "648", "648mm" or "25.5in".
-fn read_mm(word: Str) -> Mm? {
+fn try_read_mm(word: Str) -> Mm? {
   if word.strip_suffix("in") is some(digits) {
     inches = try Mm.read(digits)
     return inches.mul(mm_per_inch, :half_even)

@@ -1,14 +1,14 @@
 test "a length is in millimeters unless it says inches" {
-  expect read_length("648") == 648
-  expect read_length("3.5mm") == 3.5
-  expect read_length("25.5in") == 647.7
-  expect read_length("0.0095in") == 0.2413
-  expect read_length(".010in") == 0.254
+  expect try_read_length("648") == 648
+  expect try_read_length("3.5mm") == 3.5
+  expect try_read_length("25.5in") == 647.7
+  expect try_read_length("0.0095in") == 0.2413
+  expect try_read_length(".010in") == 0.254
 }
 
 test "what isn't a length is refused" {
   word = each("", "in", "0", "-3", "12cm", "1inmm", "100001", "4000in", "9000000000000in", "nan")
-  expect read_length(word) is none
+  expect try_read_length(word) is none
 }
 
 test "a shorter string is sharp, and a longer one is flat" {
@@ -57,11 +57,11 @@ test "only inches are measured to the nanometer before they're rounded" {
 
 test "rounding up leaves a whole step alone, but not a nanometer more" {
   expect Unit.millimeters.round_up(31.7) == 31.7 and Unit.millimeters.round_up(31.700001) == 31.8
-  expect Unit.inches.round_up(31.75) == read_length("1.25in")
-  expect Unit.inches.round_up(31.750001) == read_length("1.26in")
+  expect Unit.inches.round_up(31.75) == try_read_length("1.25in")
+  expect Unit.inches.round_up(31.750001) == try_read_length("1.26in")
 }
 
 test "a length that's rounded up loses nothing when it's shown" (unit: Unit, length: Length) {
   rounded = unit.round_up(length)
-  expect read_mm(unit.number(to_float(rounded), 1) + unit.symbol) == rounded
+  expect try_read_mm(unit.number(to_float(rounded), 1) + unit.symbol) == rounded
 }
