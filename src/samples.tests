@@ -12,6 +12,8 @@ pub const fanned_seven: Str = embed "../examples/fanned-seven.txt"
 pub const just_guitar: Str = embed "../examples/just-guitar.txt"
 pub const one_piece_seven: Str = embed "../examples/one-piece-seven.txt"
 
+pub fn without_inch_gauges() -> Text { fanned_seven.replace("in\n", "\n") }
+
 // Three parallel strings, 10 mm apart, whose positions can be worked out by hand.
 pub fn parallel(first: Str, middle: Str, last: Str, more: Str = "") -> Text {
   """
@@ -25,56 +27,6 @@ pub fn parallel(first: Str, middle: Str, last: Str, more: Str = "") -> Text {
     {more}
     """
 }
-
-// Its margins shrink from 3 mm at the nut to 2.46 mm at the heel.
-pub const replacement_neck: Str = """
-  title Replacement neck
-  string 25in 0.010in
-  string auto 0.013in
-  string auto 0.017in
-  string auto 0.026in
-  string auto 0.036in
-  string 25.5in 0.046in
-  nut-width 43.9
-  heel-width 56
-  equal 12
-  frets 22
-  bridge-spacing 11.1
-
-  """
-
-// Its fan is steeper than its bridge, so the saddles need nearly all of their travel.
-pub const left_handed: Str = """
-  title Left-handed
-  string 686 1.17 setback 4
-  string auto 0.91 setback 3
-  string auto 0.66 setback 2
-  string auto 0.43 setback 3
-  string auto 0.33 setback 2
-  string 648 0.25 setback 1
-  nut-width 43.5
-  equal 12
-  frets 10
-  perpendicular 9
-  bridge-spacing 10.5
-  bridge-travel 9
-  bridge-slant -18
-  """
-
-// Its setbacks differ by 3.476 mm, or 0.137 in.
-pub const one_piece_bass: Str = """
-  title Bass on a one-piece bridge
-  string 34in 0.040in setback 0.06in
-  string auto 0.060in setback 2.5
-  string auto 0.080in setback 0.14in
-  string 35.5in 0.100in setback 5
-  nut-width 1.659in
-  equal 12
-  frets 3
-  bridge-spacing 0.75in
-  bridge-travel 0.5in
-  bridge-slant 20
-  """
 
 // Partch's 43 notes, whose steps are from 14 to 39 cents.
 pub const partch_guitar: Str = """
