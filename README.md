@@ -1,35 +1,93 @@
 # Fanned fretboard templates
 
-Lays out a fretboard for any tuning system and any mix of string lengths. It fits a straight fret through each row of ideal stopping points, and splits a fret that would put a string too far out of tune. A wire that strings share may stray at most a quarter of the way toward the fret before or after, so slots never cut through each other. Of equally good splits, it uses the one whose pieces follow the fan best. It prints each fret's position, wire length and pitch error, and draws full-size templates.
+This program is for a maker who is building a fretted instrument whose strings have different lengths, so that its frets fan out. You give it the strings, the widths of the neck and the notes of any scale. It prints each fret's position, wire length and pitch error, and draws full-size templates for the board, the nut and the bridge.
+
+It fits a straight fret through each row of ideal stopping points. If that would put a string too far out of tune, it splits the fret into as few pieces as it can. Of equally good splits, it uses the one whose pieces follow the fan best. A wire that strings share may stray at most a quarter of the way toward the fret before or after, so slots never cut through each other.
+
+## An example
+
+A design is a text file. This one is examples/fanned-seven.txt, where `auto` puts a string's saddle in line with the outer two.
+
+    title Seven-string guitar, 25.5 to 27 inches
+
+    #      length  thickness
+    string 25.5in  0.010in
+    string auto    0.013in
+    string auto    0.017in
+    string auto    0.026in
+    string auto    0.036in
+    string auto    0.046in
+    string 27in    0.059in
+
+    nut-width 48
+    heel-width 66
+
+    equal 12
+    frets 24
+    perpendicular 7
+    tolerance 1
+
+From the top of the project, build the program and run it on that design:
 
     stet build
-    tmp/main examples/fanned-seven.txt                  # prints the report
-    tmp/main examples/just-guitar.txt --out tmp/just    # and saves the templates
-    tmp/main examples/fanned-seven.txt --inches         # gives the lengths in inches
+    tmp/main examples/fanned-seven.txt --out tmp/seven
+
+It prints a report, which starts like this:
+
+    Seven-string guitar, 25.5 to 27 inches
+
+    Frets        24 straight, 0 split
+    Worst error  0.729 cents, of 1.000 allowed
+    Fret wire    1448.8 mm, with nothing added for trimming
+    Nut          slants -17.1°, with 6.124 mm between strings
+    Bridge       slants 21.3°, with the outer strings 65.12 mm apart
+
+    Strings, in mm. A notch's center is measured square from string 1's edge of the nut.
+    string  length  thickness   notch
+         1  647.70      0.254   3.127
+         2  653.85      0.330   9.543
+         3  660.06      0.432  16.048
+         4  666.34      0.660  22.717
+         5  672.73      0.914  29.628
+         6  679.21      1.168  36.794
+         7  685.80      1.499  44.251
+
+    Each wire to cut, in mm, and its pitch error on each string, in cents (+ is sharp).
+    fret  wire   slant       1       2       3       4       5       6       7
+       1  50.9  -13.9°  +0.076  +0.006  -0.049  -0.076  -0.065  -0.016  +0.076
+       2  51.6  -11.0°  +0.143  +0.011  -0.091  -0.143  -0.124  -0.031  +0.143
+
+The report goes on to list the other wires, and then each fret's distance from the nut along each string. The program also saves three templates in tmp/seven.
 
 | Template | Shows |
 |-|-|
 | board.svg | the outline, the slots to saw (split frets are red), and the wire lengths to cut |
-| nut.svg | the nut from above, with a notch as wide as each string |
+| nut.svg | the nut from above, with a notch for each string |
 | bridge.svg | a cross at each set-back saddle, any travel and line of front stops, and the end of the board to line it up by |
 
-Print them at 100%, and check the ruler on each. Saddles have no compensation but the setbacks that you give, so leave room to set the intonation.
+Leave out `--out` to get only the report, and add `--inches` to see the lengths in inches. To read a design from standard input, give `-` as its name. examples/just-guitar.txt is a design whose frets are split.
 
-A steep fan comes to a point beside its shortest string. If that's on the board, the frets would cross however they were split, so the design is refused. Use less margin, or closer lengths.
+## Before you cut
 
-The exit code is 1 for a design that can't be built, 2 for a wrong command line, a design that can't be read or one that a template would replace, and 3 if output couldn't be written. The templates are replaced one at a time, so after exit code 3 the folder may hold old and new ones, until a run succeeds.
+- **Print the templates at 100%, and check the ruler on each.** board.svg is one large sheet, and isn't divided into pages.
+- **Leave room to set the intonation.** Saddles have no compensation but the setbacks that you give.
+- **On a slanted nut, a drawn notch isn't exactly as wide as its string.** It's the string's thickness across the neck at the nut's face, but not between its walls. On a fanned bass, a notch for a 1.143 mm string can be 1.127 mm, or 1.094 mm if the nut is steep. The gaps between the strings themselves differ a little too. NOTES.md's 0.06 mm is an example of that, and not a limit.
+- **Read the report for crowded frets.** Frets that are too close to saw are still drawn. Only the report warns of them, and the templates don't.
+- **Check the margins in the report's Heel row,** if you give both `bridge-spacing` and `heel-width`. Nothing warns of a tiny margin there.
 
-## A design
+## Saving, and exit codes
 
-    title Tenor ukulele        # a word that starts with # begins a comment
-    string 420   0.024in
-    string auto  0.031in
-    string auto  0.037in
-    string 450   0.030in
-    nut-width 36
-    heel-width 48
-    equal 19
-    frets 28
+`--out` makes its folder, and replaces the three templates there one at a time.
+
+- It won't replace a whole design, but it does replace an unfinished design that has a template's name.
+- Two runs that save to one folder at once can leave templates from both designs, and both exit with 0.
+- After exit code 3, the folder may hold old and new templates, until a run succeeds.
+
+The exit code is 1 for a design that can't be built. It's 2 for a wrong command line, a design that can't be read or one that a template would replace, and 3 if output couldn't be written.
+
+## Writing a design
+
+A design has one setting on each line, and a word that starts with `#` begins a comment.
 
 Lengths are in millimeters, or in inches with `in`. A thickness under 0.15 needs its unit, as in `0.010in` or `0.1mm`, so that a gauge from a packet isn't taken for millimeters. Widths are measured square across the neck.
 
@@ -52,9 +110,11 @@ A line ends at LF, CR LF, a lone CR, a vertical tab, a form feed, U+0085, U+2028
 | `bridge-travel` | How far each saddle can slide back from its front stop, parallel to the center line. | not checked |
 | `bridge-slant` | The slant of a one-piece bridge's front stops, from -60 to 60 degrees. It's positive if the last string's is furthest from the nut. It needs both spacing and travel. | a separate unit for each string |
 
+A steep fan comes to a point beside its shortest string. If that's on the board, the frets would cross however they were split, so the design is refused. Use less margin, or closer lengths.
+
 ## Fitting a bridge
 
-    tmp/main examples/one-piece-seven.txt --out tmp/seven
+You can fit the neck to a bridge that you already have, as examples/one-piece-seven.txt does.
 
 With `bridge-spacing`, the saddles are centered between the outer notches. The board's edges keep `margin` at the last fret, unless you give `heel-width`, and then the margins there are what's left. The report's Heel row has the width and the margins, string 1's first. A design is refused if a string would hang over an edge, even past the last fret.
 
@@ -64,7 +124,7 @@ With any of these settings, or a setback, the report's Saddles table gives each 
 
 ## Inches
 
-`--inches` gives every length in the report and on the templates in inches, with one more decimal than it has in millimeters. Wires are rounded up to 0.01 in, and their total is the sum of those listed. Each template's ruler is 4 inches long, and a refusal for too little `bridge-travel` asks for inches. Other messages stay as they are.
+`--inches` gives every length in the report and on the templates in inches, with one more decimal than it has in millimeters. Wires are rounded up to 0.01 in, and their total is the sum of those listed. Each template's ruler is 4 inches long, and a refusal for too little `bridge-travel` asks for inches. Other messages are the same in both units.
 
 In either unit, a slot that's exactly a whole number of tenths of a millimeter, or hundredths of an inch, gets a wire of just that length. Where a length is rounded to the nearest, one that's exactly halfway goes away from zero.
 
@@ -72,36 +132,43 @@ The option doesn't move anything on the board, or change how a design is read: a
 
 ## What's proved, and what's tested
 
-Here, a string's *strip* is the part of the board under it, out to the middle of each gap or to the board's edge. Its *own place* at a fret is the slot that it would get if it had a piece of wire to itself.
+The proofs are about the board that the program works out: its notches, its frets and the order of its slots. The geometry under them, the report and the drawings are only tested. `stet prove` checks the proofs, and `stet test --scripts` runs the tests.
 
-Proved, for every board that's built:
-- The strings have the thicknesses, tunings and lengths that were read from the design. Working out an `auto` length is only tested.
-- Each string has exactly one position at each fret that was asked for, and belongs to exactly one piece of that fret. The pieces are in order, and none is empty or goes past the last string.
-- No slot crosses or touches another under the same string, or reaches the nut. That follows from the last two checks below. Slots may still be too close to saw, and the report's warning about that is only tested.
-- The notches run exactly from one margin to the other, each is as wide as its string, and the gaps between them are equal and above zero. That's measured square across the neck. On a slanted nut, the gaps between the strings themselves can differ a little (see NOTES.md).
-- With `bridge-travel`, no saddle's room forward or back is negative, and the two add up to that travel.
+Two terms come up below. A string's *strip* is the part of the board under it, out to the middle of each gap or to the board's edge. Its *own place* at a fret is the slot that it would get if it had a piece of wire to itself, which goes through its ideal point and follows the fan.
 
-Checked on every run, and proved to hold for every board that comes out:
-- Each position is where the line of its wire crosses its string, and its pitch error is within the tolerance. Strings don't share a wire that would be out of tune. If a wire under one string ever missed its point, the program would stop before it wrote anything.
-- Each string's own places are in order, past the nut. A design is refused if they aren't.
-- On both sides of a string's strip, no wire strays more than a quarter of the way from the string's own place toward the one before or after. Strings don't share a wire that would.
-- Moving a fret's splits to follow the fan never adds a piece, or raises the worst error.
+### Proved for every board that's built
 
-Two steps are proved on their own. Measuring the lengths that go into them, and listing or drawing their answers, is only tested.
-- Rounding a slot's length to a wire's never shortens it. It gives whole tenths of a millimeter, or hundredths of an inch with `--inches`, and adds less than one of those.
-- A one-piece bridge's front stops are put on one line, where the saddle with the least room has as much as it can. The travel is only found too short if no place for that line would do.
+- **Strings.** They have the thicknesses, tunings and given lengths that were read from the design.
+- **Notches.** They run exactly from one margin to the other. Measured square across the neck, each is as wide as its string, and the gaps between them are equal and above zero.
+- **Frets.** Each string has exactly one position at each fret that was asked for, and belongs to exactly one piece of that fret. The pieces are in order, and none is empty or goes past the last string.
+- **Slots.** No slot crosses or touches another under the same string, or reaches the nut. That follows from the checks on *order* and *straying* below. Slots may still be too close to saw.
+- **Saddles.** With `bridge-travel`, no saddle's room forward or back is negative, and the two add up to that travel.
 
-It's also proved that no file is written unless the board was built, and none without first checking that it isn't a design. Recognizing a design is only tested.
+### Checked on every run
 
-The proofs don't cover the geometry, which is done in floating point. They take the program's word for a note's ideal point, for a string's strip and its own places, for where two lines cross, and for an error in cents. They don't say that a string runs through its notch, that the report and the templates show the board that was built, or that any design is accepted.
+The program checks these as it works, and it's proved that no board comes out without them.
 
-Only tested:
-- All of that geometry, the drawings and the report. The tests in src/workshop measure the SVGs of generated fanned, tapered instruments, all of which have to be accepted, apart from some with huge margins. They compare the pitches that they'd play with the scale and the report, and check the wires, the ends of the slots, that no slots touch, the notches, the saddles, the strings' labels, the margins at the last fret, the warning about crowded frets and the size of the page.
-- That the saddles are at the bridge's spacing and slant, that a setback moves only its cross, and the heel's width and margins. Those instruments are measured with and without a bridge's settings, along with each saddle's travel and the travel that a refusal asks for. The front stops' 1 mm from the board is tested at its limit.
-- That a fret is split only when it has to be, into the fewest pieces with the least error, and that no wire is too steep. This is compared with trying every split, on parallel strings, on those instruments and on scales whose frets hold each other back (src/splits.tests).
-- That a tie between splits goes to the one that leans least from the fan. This is compared with ranking every split, on up to twelve strings (src/lean.tests).
-- That a design is refused for crossing frets only when no split would help, and after any other reason.
-- That no string touches another or hangs off the board. Each design is checked for that, and refused if one would. The check is tested on a range of cramped necks, and at its limits for a bridge's spacing, a setback and a narrow heel.
-- Showing lengths in inches. Generated instruments are printed in both units, to check that only the ruler's lines differ, that each listed wire fills its slot and is on the board's template, and that the travel that a refusal asks for is just enough. The other numbers, the captions and the ruler are checked on examples.
-- Last digits. On generated necks whose lengths follow exactly from the design, the wires, the report and the labels are compared with whole-number arithmetic, in both units (src/exact.tests).
-- Reading the design, and that odd input doesn't crash it. That no string is lost is tested with generated mixes of line endings, and the limit on a thickness with no unit with generated numbers.
+- **Pitch.** Each position is where its wire's line crosses its string, and its pitch error is within the tolerance. Strings don't share a wire that would be out of tune. If a wire under one string ever missed its point, the program would stop before it wrote anything.
+- **Order.** Each string's own places are in order, past the nut. A design is refused if they aren't.
+- **Straying.** On both sides of a string's strip, no wire strays more than a quarter of the way from the string's own place toward the one before or after. Strings don't share a wire that would.
+- **Following the fan.** Moving a fret's splits to follow the fan never adds a piece, or raises the worst error.
+
+### Proved for one step alone
+
+What goes into each of these steps, and showing what comes out, is only tested.
+
+- **Rounding a wire.** It's never shorter than the slot's measured length. It's whole tenths of a millimeter, or hundredths of an inch with `--inches`, with less than one of those to spare.
+- **Placing a one-piece bridge.** Its front stops are put on one line, where the saddle with the least room has as much as it can. The travel is only found too short if no place for that line would do.
+- **Saving.** No file is written unless the board was built, and none without first checking whether it's a design. Recognizing a design is only tested.
+
+### Only tested
+
+The geometry is done in floating point, and the proofs take the program's word for it. That includes an `auto` length, a note's ideal point, a string's strip and own places, where two lines cross, and an error in cents. Nor do the proofs say that a string runs through its notch, that the report and the templates show the board that was built, or that any design is accepted.
+
+- **The templates and the report.** The tests in src/workshop measure the SVGs of generated fanned, tapered instruments, and compare the pitches that they'd play with the scale and the report. They also check the wires, slots, notches, margins, labels and page sizes, and the warning about crowded frets. Every instrument has to be accepted, apart from some with huge margins.
+- **Fitting a bridge.** The same instruments check the saddles' spacing, slant, setbacks and travel, the heel's width and margins, and the travel that a refusal asks for. The front stops' 1 mm from the board is tested at its limit.
+- **The best split.** A fret is split only when it has to be, into the fewest pieces with the least error, and no wire is too steep. src/splits.tests compares that with trying every split. src/lean.tests checks that a tie goes to the split that leans least from the fan, on up to twelve strings.
+- **Refusals.** A design is refused if a string would touch another or hang off the board, which is tested on cramped necks and at the limits. It's refused for crossing frets only when no split would help, and after any other reason.
+- **Inches.** Generated instruments are printed in both units, to check that only the ruler's lines differ, that each wire fills its slot, and that the travel that a refusal asks for is just enough. The other numbers, the captions and the ruler are checked on examples.
+- **Last digits.** src/exact.tests compares the wires, the report and the labels with whole-number arithmetic, on necks whose lengths follow exactly from the design.
+- **Reading a design.** Generated designs check that no mix of line endings loses a string, that a small thickness needs its unit, and that damaged input doesn't crash the program.
