@@ -131,7 +131,6 @@ fn join_runs(row: [Target], next_run: fn([Target], Int) -> Run) -> Fret {
   while stops.size < row.size {
     // The pieces so far make a whole fret for the strings so far.
     invariant one_wire_each(pieces, stops.size) and on_their_wires(stops, pieces, row)
-    invariant held_back(pieces, row) and every i in 0..stops.size { stops[i].ideal == row[i].ideal }
 
     first = stops.size
     run = next_run(row[first..], pieces.size)

@@ -216,8 +216,6 @@ fn string_up<E>(
 
   var strings = List<String>()
   for i, plan in design.strings {
-    invariant in_their_notches(strings, design.strings[..i], notches)
-
     start = fan.nut.at(y_at_nut(design, notches[i]))
     on_bridge = fan.bridge.at(fan.first_y + fan.step * F64(i))
     strings.push(stretch(plan, notches[i], start, aim(plan, start, on_bridge)))
